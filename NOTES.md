@@ -1,0 +1,19 @@
+# Notes
+
+## Open questions about the spec
+- **How does a tap say how long its contact is?** A terminal doesn't report when a key is released,
+  so there's a key for each of three lengths.
+- **What if the player stops tapping?** A snake can't hover, so after about a second its head drops
+  and it lies down until the next tap. That's the only contact that a tap doesn't start.
+- **Which slope counts when the planted segments are on different ones?** The steepest.
+- **Can it slip on the way down a dune?** Yes, by the same rule, and it then slides forward.
+
+## Rules that must always hold
+1. Only the segments that touch the ground gain heat, and none does in the shade.
+2. Only the segments that touch the ground leave tracks, and no track is ever lost.
+3. My snake never gains or loses a segment, and some of it is always on the ground.
+4. I slip exactly when my planted segments grip less than the slope beneath them demands. Otherwise
+   what's planted stays where I put it.
+5. My tap plants the head, and the patch passes down to the tail without changing.
+6. A race ends only when I reach the far shade or get too hot, and then I see my whole trail.
+7. Every course can be crossed, and its rival can be beaten.
