@@ -1,0 +1,54 @@
+// The ground that a race crosses. A course runs from left to right, and changes only in that
+// direction, so a column says all there is to know about a place.
+
+// Positions are finer than the columns of a course, so that a slow slide still adds up.
+pub const steps_per_column = 10
+
+pub fn column_at(position: Int) -> Int { position.floor_div(steps_per_column) }
+
+// How many planted segments it takes to hold on. It's positive uphill and negative downhill.
+pub type Slope = Int where -12 <= it <= 12
+
+// `warmth` is the heat that a segment gains in each tick that it touches the surface.
+pub table Surface | warmth: Int {
+  shade           | -12
+  sand            | 10
+  scorching       | 17
+}
+
+pub data Ground { slope: Slope, surface: Surface }
+
+const flat_shade = Ground { slope: 0, surface: :shade }
+
+pub data Stretch { columns: Size, ground: Ground }
+
+// All the ground between the shade where a race starts and the shade where it ends.
+pub type Course { columns: List<Ground> }
+
+pub fn Course.new(stretches: [Stretch]) -> Course {
+  var columns = List<Ground>()
+  for stretch in stretches { columns.grow_by(stretch.columns, stretch.ground) }
+  Course { columns }
+}
+
+// The first column of the far shade.
+pub fn Course.length(self) -> Size { @columns.size }
+
+// The shade at either end goes on for ever.
+pub fn Course.ground(self, column: Int) -> Ground {
+  claim if column < 0 or column >= @length() { result == Ground { slope: 0, surface: :shade } }
+
+  @columns.get(column) else flat_shade
+}
+
+pub fn Course.ground_under(self, position: Int) -> Ground { @ground(column_at(position)) }
+
+pub fn sand(columns: Size, slope: Slope = 0) -> Stretch {
+  Stretch { columns, ground: Ground { slope, surface: :sand } }
+}
+
+pub fn scorching(columns: Size, slope: Slope = 0) -> Stretch {
+  Stretch { columns, ground: Ground { slope, surface: :scorching } }
+}
+
+pub fn shade(columns: Size) -> Stretch { Stretch { columns, ground: flat_shade } }
