@@ -17,10 +17,7 @@ pub const max_swing = 14
 
 pub type Swing = Int where 1 <= it <= max_swing
 
-pub type Head =
-  | planted(ticks_left: Size)
-  | swinging(Swing)
-  | resting
+pub type Head = planted(ticks_left: Size) | swinging(Swing) | resting
 
 pub type Timing = early | on_beat | late
 

@@ -3,7 +3,7 @@
 // The snake lies across its direction of travel, and each segment keeps to a lane of its own. In
 // each tick, a segment does what the one before it did in the last tick, `slant` further on. So a
 // patch stays where it was put while it passes down the body, along a slanted line.
-import ./course { steps_per_column }
+import ./course { Course, Slope, steps_per_column }
 import ./head { Contact, Flow, Head, flow_after }
 
 pub const segment_count = 24
@@ -21,11 +21,49 @@ pub data Segment {
   is_off_beat: Bool = false,
 }
 
+// Each planted segment gives one unit of grip, and `slope` is the steepest beneath any of them.
+pub data Footing { grip: Size, slope: Slope }
+
+pub fn Footing.demand(self) -> Size { @slope.abs() }
+
+pub fn Footing.is_slipping(self) -> Bool { @grip < @demand() }
+
+// Returns how far the whole snake slides in a tick. It's never more than a column, so that a skid
+// leaves an unbroken mark.
+pub fn Footing.slide(self) -> Int {
+  if not @is_slipping() { return 0 }
+  speed = min(3 + 2 * (@demand() - @grip), steps_per_column)
+  if @slope > 0 { -speed } else { speed }
+}
+
+fn footing_of(segments: [Segment], course: Course) -> Footing {
+  claim result.grip == segments.count(segment => segment.is_planted)
+  claim every segment in segments {
+    if segment.is_planted {
+      course.ground_under(segment.position).slope.abs() <= result.demand()
+    }
+  }
+
+  claim result.slope == 0 or any segment in segments {
+    segment.is_planted and course.ground_under(segment.position).slope == result.slope
+  }
+
+  var slope: Slope = 0
+  for segment in segments {
+    beneath = course.ground_under(segment.position).slope
+    if segment.is_planted and beneath.abs() > slope.abs() { slope = beneath }
+  }
+
+  Footing { grip: segments.count(segment => segment.is_planted), slope }
+}
+
 pub type Snake {
   // The head comes first.
   pub readonly segments: List<Segment>,
   pub readonly head: Head = :resting,
   pub readonly flow: Flow = 0,
+  // How it fared in the last tick.
+  pub readonly footing: Footing = Footing { grip: segment_count, slope: 0 },
 }
   claim @segments.size == segment_count
   // Some of the snake is always on the ground.
@@ -43,40 +81,58 @@ pub fn Snake.new() -> Snake {
 }
 
 // Moves the snake on by one tick.
-pub fn Snake.step(edit self, tap: Contact?) {
+pub fn Snake.step(edit self, course: Course, tap: Contact?) {
   // A tap plants the head, and each patch passes one segment down the body.
   claim if tap is not none { @segments[0].is_planted }
   claim every i in 1..segment_count { @segments[i].is_planted == (old @segments)[i - 1].is_planted }
 
-  // What's planted stays put.
+  // What's planted moves only by sliding.
   claim every i in 0..segment_count {
     if @segments[i].is_planted and (old @segments)[i].is_planted {
-      @segments[i].position == (old @segments)[i].position
+      @segments[i].position == (old @segments)[i].position + @footing.slide()
     }
   }
 
+  // It slides exactly when a planted segment was put on a slope that's too steep for its grip.
+  claim @footing.grip == @segments.count(segment => segment.is_planted)
+  claim (@footing.slide() != 0) == any segment in @segments {
+    segment.is_planted
+      and course.ground_under(segment.position - @footing.slide()).slope.abs() > @footing.grip
+  }
+
+  // It never slides uphill.
+  claim @footing.slide() == 0 or any segment in @segments {
+    segment.is_planted
+      and course.ground_under(segment.position - @footing.slide()).slope * @footing.slide() < 0
+  }
+
   head = @head.next(tap)
-  is_off_beat = if tap is not none {
-    @head.timing() is not :on_beat and @head is not :resting
-  } else {
-    @segments[0].is_off_beat or head is :resting and @head is not :resting
-  }
-
-  flow = if head is :resting {
-    0
-  } else if tap is not none {
-    flow_after(@flow, @head.timing())
-  } else {
-    @flow
-  }
-
+  flow = @flow_with(head, tap)
   front = Segment {
     position: @segments[0].position + head.speed(flow),
     is_planted: head.is_down(),
-    is_off_beat,
+    is_off_beat: @is_off_beat_with(head, tap),
   }
 
-  self = Snake { segments: passed_down(@segments, front), head, flow }
+  placed = passed_down(@segments, front)
+  footing = footing_of(placed, course)
+  slide = footing.slide()
+  segments = placed.map(segment => Segment { ..segment, position: segment.position + slide })
+  self = Snake { segments, head, flow: if slide < 0 { 0 } else { flow }, footing }
+}
+
+fn Snake.flow_with(self, next: Head, tap: Contact?) -> Flow {
+  if next is :resting { return 0 }
+  if tap is none { @flow } else { flow_after(@flow, @head.timing()) }
+}
+
+// Lying down misses the beat. The tap that ends a rest has no beat to miss.
+fn Snake.is_off_beat_with(self, next: Head, tap: Contact?) -> Bool {
+  if tap is not none {
+    return @head is not :resting and @head.timing() is not :on_beat
+  }
+
+  @segments[0].is_off_beat or (next is :resting and @head is not :resting)
 }
 
 // Returns the body after `front` has taken the head's place.

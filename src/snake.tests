@@ -1,3 +1,7 @@
+import ./course { sand }
+
+const flat = Course.new([])
+
 // Draws the body from head to tail, with # for a planted segment.
 fn pattern(snake: Snake) -> Text {
   snake.segments.map(segment => if segment.is_planted { "#" } else { "." }).join("")
@@ -5,18 +9,27 @@ fn pattern(snake: Snake) -> Text {
 
 // Taps, and then waits until the head has swung for `swing` ticks.
 fn Snake.stride(edit self, contact: Contact, swing: Int) {
-  @step(contact)
-  for _ in 1..contact.ticks + swing { @step(none) }
+  @step(flat, contact)
+  for _ in 1..contact.ticks + swing { @step(flat, none) }
 }
 
-// Returns how far the head gets in 300 ticks at a steady rhythm.
-fn distance(contact: Contact, swing: Int) -> Int {
-  var snake = Snake.new()
+// Returns the snake after each of 300 ticks at a steady rhythm.
+fn run(course: Course, contact: Contact, swing: Int) -> List<Snake> {
+  var snake = Snake.new(), history = List<Snake>()
   for tick in 0..300 {
-    snake.step(if tick % (contact.ticks + swing) == 0 { contact } else { none })
+    snake.step(course, if tick % (contact.ticks + swing) == 0 { contact } else { none })
+    history.push(snake)
   }
 
-  snake.segments[0].position - start
+  history
+}
+
+fn distance(contact: Contact, swing: Int, slope: Slope = 0) -> Int {
+  run(Course.new([sand(2000, slope)]), contact, swing)[299].segments[0].position - start
+}
+
+fn slips(contact: Contact, swing: Int, slope: Slope) -> Bool {
+  run(Course.new([sand(2000, slope)]), contact, swing).any(snake => snake.footing.is_slipping())
 }
 
 test "each contact makes a patch of its own length, which passes down the body" {
@@ -33,16 +46,16 @@ test "a snake that's left alone lies down, and goes no further" {
   var snake = Snake.new()
   snake.stride(:short, 14)
   expect pattern(snake) == "..............##########"
-  for _ in 0..24 { snake.step(none) }
+  for _ in 0..24 { snake.step(flat, none) }
   expect pattern(snake) == "#".repeat(24)
   before = snake
-  for _ in 0..50 { snake.step(none) }
+  for _ in 0..50 { snake.step(flat, none) }
   expect snake == before
 }
 
 test "a key that's held down gets nowhere" {
   var snake = Snake.new()
-  for _ in 0..50 { snake.step(:short) }
+  for _ in 0..50 { snake.step(flat, :short) }
   expect snake.segments[0].position == start
 }
 
@@ -63,4 +76,30 @@ test "flow builds on the beat, drops at a miss, and is lost by lying down" {
   }
 
   expect flows == [0, 1, 2, 3, 4, 4, 2, 0, 1, 0]
+}
+
+test "on the beat, short contacts hold a slope of 4, medium ones 8 and long ones 10" {
+  (contact, slope) = each((Contact.short, 4), (Contact.medium, 8), (Contact.long, 10))
+  direction = each(1, -1)
+  expect not slips(contact, each(5..=7), slope * direction)
+  expect slips(contact, 7, (slope + 1) * direction)
+}
+
+test "longer contacts are faster up a steep slope" {
+  expect distance(:long, 6, 10) > distance(:medium, 6, 10) > distance(:short, 6, 10)
+}
+
+test "slipping goes forward down a slope" { expect distance(:short, 6, -10) > distance(:short, 6) }
+
+test "a slope beneath only lifted segments demands nothing" {
+  course = Course.new([sand(1, 12), sand(1, -3), sand(1, 2)])
+  lifted = Segment { position: 0, is_planted: false }
+  expect footing_of([lifted, Segment { position: 10 }, Segment { position: 20 }], course)
+    == Footing { grip: 2, slope: -3 }
+}
+
+test "sliding back loses the flow" {
+  history = run(Course.new([sand(100), sand(100, 10)]), :short, 6)
+  first_slip = history.find_where(snake => snake.footing.is_slipping()) else panic("no slip")
+  expect history[first_slip - 1].flow == 4 and history[first_slip].flow == 0
 }
