@@ -5,6 +5,7 @@
 // patch stays where it was put while it passes down the body, along a slanted line.
 import ./course { Course, Slope, steps_per_column }
 import ./head { Contact, Flow, Head, flow_after }
+import ./heat { Heat, heat_after, max_heat }
 
 pub const segment_count = 24
 
@@ -19,6 +20,7 @@ pub data Segment {
   is_planted: Bool = true,
   // Whether its patch began with a tap that missed the beat.
   is_off_beat: Bool = false,
+  heat: Heat = 0,
 }
 
 // Each planted segment gives one unit of grip, and `slope` is the steepest beneath any of them.
@@ -80,6 +82,13 @@ pub fn Snake.new() -> Snake {
   Snake { segments: List.filled_by(segment_count, i => Segment { position: start + i * slant }) }
 }
 
+// The heat of its hottest segment.
+pub fn Snake.heat(self) -> Heat {
+  @segments.map(segment => segment.heat).max() else panic("a snake has segments")
+}
+
+pub fn Snake.is_scorched(self) -> Bool { @segments.any(segment => segment.heat == max_heat) }
+
 // Moves the snake on by one tick.
 pub fn Snake.step(edit self, course: Course, tap: Contact?) {
   // A tap plants the head, and each patch passes one segment down the body.
@@ -106,18 +115,28 @@ pub fn Snake.step(edit self, course: Course, tap: Contact?) {
       and course.ground_under(segment.position - @footing.slide()).slope * @footing.slide() < 0
   }
 
+  // A segment warms if it touches the ground in the sun, and otherwise cools.
+  claim every i, segment in @segments {
+    if segment.is_planted and course.ground_under(segment.position).surface is not :shade {
+      segment.heat > (old @segments)[i].heat or segment.heat == max_heat
+    } else {
+      segment.heat < (old @segments)[i].heat or segment.heat == 0
+    }
+  }
+
   head = @head.next(tap)
   flow = @flow_with(head, tap)
   front = Segment {
     position: @segments[0].position + head.speed(flow),
     is_planted: head.is_down(),
     is_off_beat: @is_off_beat_with(head, tap),
+    heat: @segments[0].heat,
   }
 
   placed = passed_down(@segments, front)
   footing = footing_of(placed, course)
   slide = footing.slide()
-  segments = placed.map(segment => Segment { ..segment, position: segment.position + slide })
+  segments = placed.map(segment => segment.settled(course, slide))
   self = Snake { segments, head, flow: if slide < 0 { 0 } else { flow }, footing }
 }
 
@@ -135,10 +154,21 @@ fn Snake.is_off_beat_with(self, next: Head, tap: Contact?) -> Bool {
   @segments[0].is_off_beat or (next is :resting and @head is not :resting)
 }
 
-// Returns the body after `front` has taken the head's place.
+// Returns the segment after it has slid, and then warmed or cooled where it ends up.
+fn Segment.settled(self, course: Course, slide: Int) -> Segment {
+  position = @position + slide
+  surface = course.ground_under(position).surface
+  Segment { ..self, position, heat: heat_after(@heat, surface, @is_planted, slide != 0) }
+}
+
+// Returns the body after `front` has taken the head's place. Each segment keeps its own heat.
 fn passed_down(segments: [Segment], front: Segment) -> List<Segment> {
   List.filled_by(segments.size, i => {
     if i == 0 { return front }
-    Segment { ..segments[i - 1], position: segments[i - 1].position + slant }
+    Segment {
+      ..segments[i - 1],
+      position: segments[i - 1].position + slant,
+      heat: segments[i].heat,
+    }
   })
 }

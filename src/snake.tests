@@ -103,3 +103,17 @@ test "sliding back loses the flow" {
   first_slip = history.find_where(snake => snake.footing.is_slipping()) else panic("no slip")
   expect history[first_slip - 1].flow == 4 and history[first_slip].flow == 0
 }
+
+test "longer contacts soak up more heat" {
+  course = Course.new([sand(2000)])
+  heats = Contact.all.map(contact => run(course, contact, 6)[150].heat())
+  expect heats[0] < heats[1] < heats[2]
+}
+
+test "heat stays in the segment that gained it" {
+  var snake = copy run(Course.new([sand(2000)]), :long, 6)[100]
+  before = snake
+  snake.step(flat, none)
+  expect snake.segments.map(segment => segment.heat)
+    == before.segments.map(segment => max(segment.heat - 12, 0))
+}
