@@ -1,0 +1,46 @@
+import ./course { Course, sand }
+import ./head { Contact }
+import ./snake { Snake }
+
+// Returns the trail of 120 ticks at a steady rhythm.
+fn trail_of(contact: Contact, swing: Int, slope: course.Slope = 0) -> Trail {
+  ground = Course.new([sand(500, slope)])
+  var body = Snake.new(), trail = Trail.new()
+  for tick in 0..120 {
+    body.step(ground, if tick % (contact.ticks + swing) == 0 { contact } else { none })
+    trail.press(body.segments, body.footing.is_slipping())
+  }
+
+  trail
+}
+
+// Returns the marked columns of one lane, from left to right.
+fn columns(trail: Trail, lane: Int) -> List<Int> {
+  trail.marks.keys().filter(spot => spot.lane == lane).map(spot => spot.column).sorted()
+}
+
+fn mark_in_head_lane(trail: Trail, track: Size) -> Mark? {
+  trail.marks.get(Spot { lane: 0, column: columns(trail, 0)[track] })
+}
+
+test "a steady rhythm leaves evenly spaced tracks, which slant forward from head to tail" {
+  trail = trail_of(:medium, 6)
+  expect columns(trail, 0)[4..9] == [17, 29, 41, 53, 65]
+  expect columns(trail, 10)[4..9] == [24, 36, 48, 60, 72]
+  expect columns(trail, 20)[4..9] == [31, 43, 55, 67, 79]
+}
+
+test "a mark is as deep as its contact was long" {
+  contact = each(Contact.all)
+  expect mark_in_head_lane(trail_of(contact, 6), 3)?.depth == contact.ticks
+}
+
+test "a mark shows whether its tap was on the beat, and whether it slipped" {
+  expect mark_in_head_lane(trail_of(:short, 6), 5)?.quality == :clean
+  expect mark_in_head_lane(trail_of(:short, each(4, 8)), 5)?.quality == :off_beat
+  expect mark_in_head_lane(trail_of(:short, 6, -10), 8)?.quality == :skid
+}
+
+test "a clean contact doesn't hide an earlier skid" {
+  expect deepened(Mark { depth: 1, quality: :skid }, :clean) == Mark { depth: 2, quality: :skid }
+}
