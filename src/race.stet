@@ -1,0 +1,93 @@
+// One crossing of a course, from shade to shade. It's moved on a tick at a time, and reads no
+// clock.
+import ./course { Course, column_at }
+import ./head { Contact, Timing }
+import ./heat { max_heat }
+import ./snake { Snake, segment_count }
+import ./trail { Spot, Trail, touches }
+
+pub const tick_time = 70ms
+
+pub type Outcome = arrived | scorched
+
+// How the taps were timed, and how many ticks were spent slipping.
+pub data Tally { early: Size = 0, on_beat: Size = 0, late: Size = 0, slips: Size = 0 }
+
+// The share of taps that were on the beat, in percent. It's none before there's one to judge.
+pub fn Tally.rhythm(self) -> Int? {
+  taps = @early + @on_beat + @late
+  if taps == 0 { none } else { @on_beat * 100 / taps }
+}
+
+fn Tally.add(edit self, timing: Timing) {
+  match timing {
+    :early => @early += 1
+    :on_beat => @on_beat += 1
+    :late => @late += 1
+  }
+}
+
+pub type Race {
+  pub readonly course: Course,
+  pub readonly snake: Snake = Snake.new(),
+  pub readonly trail: Trail = Trail.new(),
+  pub readonly ticks: Size = 0,
+  pub readonly tally: Tally = Tally {},
+  pub readonly last_timing: Timing? = none,
+}
+
+pub fn Race.new(take course: Course) -> Race { Race { course } }
+
+pub fn Race.time(self) -> Duration { tick_time * @ticks }
+
+pub fn Race.head_column(self) -> Int { column_at(@snake.segments[0].position) }
+
+// Returns none while the race is still on.
+pub fn Race.outcome(self) -> Outcome? {
+  claim (result == :scorched) == any segment in @snake.segments { segment.heat >= max_heat }
+  claim (result == :arrived) == every segment in @snake.segments {
+    segment.heat < max_heat and column_at(segment.position) >= @course.length()
+  }
+
+  if @snake.is_scorched() { return :scorched }
+  has_arrived = @snake.segments.all(segment => column_at(segment.position) >= @course.length())
+  if has_arrived { :arrived } else { none }
+}
+
+// Returns how a tap would be timed now. There's no beat to miss after a rest in the shade.
+fn Race.timing(self) -> Timing? {
+  if @snake.head is :resting and @course.ground(@head_column()).surface is :shade { return none }
+  @snake.head.timing()
+}
+
+// The clock starts at the first tap, and stops when the race ends.
+pub fn Race.tick(edit self, tap: Contact?) {
+  spec is_on = (old self).outcome() is none and (old @ticks > 0 or tap is not none)
+  claim if is_on { @ticks == old @ticks + 1 } else { identical(self, old self) }
+  claim if is_on and tap is not none { @snake.segments[0].is_planted }
+
+  // Only segments that touch the ground gain heat or leave tracks, and all of those leave one.
+  claim every i in 0..segment_count {
+    @snake.segments[i].is_planted or @snake.segments[i].heat <= (old @snake).segments[i].heat
+  }
+
+  claim every spot: Spot {
+    if is_on and touches(@snake.segments, spot) {
+      @trail.marks.has(spot)
+    } else {
+      @trail.marks.get(spot) == (old @trail).marks.get(spot)
+    }
+  }
+
+  if @outcome() is not none or (@ticks == 0 and tap is none) { return }
+  if tap is not none {
+    @last_timing = @timing()
+    if @last_timing is some(timing) { @tally.add(timing) }
+  }
+
+  @snake.step(@course, tap)
+  is_slipping = @snake.footing.is_slipping()
+  @trail.press(@snake.segments, is_slipping)
+  if is_slipping { @tally.slips += 1 }
+  @ticks += 1
+}
