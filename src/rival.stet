@@ -1,0 +1,64 @@
+// The snake to beat. It plays by the same rules as the player, with a perfect but cautious rhythm:
+// it taps at the end of the beat, grips downhill as well as up, and rests in the shade when hot.
+import ./course { Course }
+import ./head { Contact, beat_end }
+import ./race { Race }
+
+// A patch takes a couple of strides to pass down the body, so grip has to be built in advance.
+const look_behind = 4
+const look_ahead = 18
+
+const hot_enough_to_rest = 400
+const cool_enough_to_go = 100
+
+// Returns the shortest contact that holds a slope with this demand, when it's tapped on the beat.
+pub fn contact_for(demand: Size) -> Contact {
+  if demand <= 4 { :short } else if demand <= 8 { :medium } else { :long }
+}
+
+// Returns the most that any slope near the head demands.
+pub fn coming_demand(race: Race) -> Size {
+  column = race.head_column()
+  var demand = 0
+  for near in column - look_behind..=column + look_ahead {
+    demand = max(demand, race.course.ground(near).slope.abs())
+  }
+
+  demand
+}
+
+// Returns what the rival would tap in this tick.
+pub fn tap(race: Race) -> Contact? {
+  demand = coming_demand(race)
+  is_due = match race.snake.head {
+    :planted(_) => false
+    :resting => not is_in_shade(race) or race.snake.heat() <= cool_enough_to_go
+
+    // The steepest slopes need a quicker rhythm, as well as long contacts.
+    :swinging(ticks) => {
+      ticks >= (if demand > 10 { beat_end - 1 } else { beat_end })
+        and not (is_in_shade(race) and race.snake.heat() >= hot_enough_to_rest)
+    }
+  }
+
+  if is_due { contact_for(demand) } else { none }
+}
+
+fn is_in_shade(race: Race) -> Bool { race.course.ground(race.head_column()).surface is :shade }
+
+// A race that the rival has run, and the column that its head had reached after each tick.
+pub type Run { pub readonly race: Race, columns: List<Int> }
+
+pub fn Run.new(take course: Course) -> Run {
+  var race = Race.new(course)
+  var columns: List<Int> = [race.head_column()]
+  while race.outcome() is none {
+    race.tick(tap(race))
+    columns.push(race.head_column())
+  }
+
+  Run { race, columns }
+}
+
+// It stays where it finished.
+pub fn Run.column_after(self, ticks: Size) -> Int { @columns.get(ticks) else @race.head_column() }

@@ -1,0 +1,48 @@
+import random
+import ./crossings { Crossing }
+
+// Plays as a person might, by the contact that's hinted. Each tap comes between `earliest` and
+// `latest` ticks into the swing.
+fn play(crossing: Crossing, earliest: Int, latest: Int, seed: u64, only: Contact? = none) -> Race {
+  var race = Race.new(crossing.course()), rng = random.new(seed), swing = earliest
+  while race.outcome() is none and race.time() < 5m {
+    is_due = match race.snake.head {
+      :planted(_) => false
+      :swinging(ticks) => ticks >= swing and not (is_in_shade(race) and race.snake.heat() > 500)
+      :resting => race.snake.heat() < 200 or not is_in_shade(race)
+    }
+
+    if is_due { swing = earliest + rng.below(latest - earliest + 1) }
+    race.tick(if is_due { only else contact_for(coming_demand(race)) } else { none })
+  }
+
+  race
+}
+
+fn beats_rival(race: Race) -> Bool {
+  race.outcome() == :arrived and race.ticks < Run.new(race.course).race.ticks
+}
+
+test "the rival crosses every course without missing a beat" {
+  run = Run.new(each(Crossing.all).course())
+  expect run.race.outcome() == :arrived and run.race.tally.rhythm() == 100
+  expect run.column_after(0) < 0
+  expect run.column_after(run.race.ticks + 99) == run.race.head_column()
+}
+
+test "a sharp rhythm beats the rival on every course" {
+  expect beats_rival(play(each(Crossing.all), 5, 6, each(1, 2, 3)))
+}
+
+test "any rhythm on the beat gets across every course" {
+  expect play(each(Crossing.all), 5, 7, each(1, 2, 3)).outcome() == :arrived
+}
+
+test "a ragged rhythm gets across the first courses, but loses" {
+  race = play(each(Crossing.ripples, Crossing.saddle, Crossing.pan), 4, 9, each(1, 2, 3))
+  expect race.outcome() == :arrived and not beats_rival(race)
+}
+
+test "no course is won by keeping to one contact" {
+  expect not beats_rival(play(each(Crossing.all), 6, 6, 1, only: each(Contact.all)))
+}
