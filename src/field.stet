@@ -1,0 +1,84 @@
+// The sand from above, with the snake and its tracks.
+import extra/tui { Frame }
+import ./course { Course, column_at }
+import ./heat { max_heat }
+import ./paint { Picture, Rgb, rgb }
+import ./palette
+import ./race { Race }
+import ./snake { Segment, Snake, segment_count }
+import ./trail { Spot }
+
+// Each lane is one pixel high, and there's a spare one above and below.
+pub const rows = segment_count / 2 + 1
+
+// Returns the column of the course that's at the left of the screen. The view follows the middle of
+// the body, which moves far more evenly than the head does.
+pub fn left_edge(body: Snake, width: Size) -> Int {
+  middle = body.segments.sum(segment => segment.position).floor_div(segment_count)
+  column_at(middle) - width * 2 / 5
+}
+
+pub fn draw(edit frame: Frame, top: Int, current: Race) {
+  left = left_edge(current.snake, frame.columns)
+  var picture = Picture.new(frame.columns, rows, (x, y) => sand_at(current.course, left + x, y / 2))
+  for lane in 0..segment_count {
+    for x in 0..picture.width {
+      mark = current.trail.marks.get(Spot { lane, column: left + x }) else continue
+      picture.ink(x, lane + 1, palette.mark(mark.quality), 38 + 7 * mark.depth)
+    }
+  }
+
+  draw_snake(edit picture, current.snake, left)
+  picture.draw(edit frame, top)
+}
+
+// Ripples and dappled shade give the eye something to follow as the ground goes by.
+fn sand_at(ground: Course, column: Int, row: Int) -> Rgb {
+  place = ground.ground(column)
+  color = palette.ground(place)
+  if place.surface is :shade {
+    is_dappled = (column * column * 7 + column * row * 13 + row * row * 29 + row).floor_mod(31) < 4
+    return if is_dappled { color.toward(palette.black, 14) } else { color }
+  }
+
+  wave = [0, 1, 2, 2, 1, 0, -1, -1][(row + column.floor_div(23)).floor_mod(8)]
+  if (column + wave).floor_mod(9) == 0 { color.toward(palette.white, 10) } else { color }
+}
+
+fn draw_snake(edit picture: Picture, body: Snake, left: Int) {
+  // A lifted segment casts a shadow. Those go first, so that none falls on the snake.
+  for lane, segment in body.segments {
+    if segment.is_planted { continue }
+    x = column_at(segment.position) - left
+    for offset in 0..thickness(lane) { picture.tint(x + offset - 2, lane + 2, palette.black, 30) }
+  }
+
+  for lane, segment in body.segments {
+    x = column_at(segment.position) - left - thickness(lane) / 2
+    color = if lane < 2 and body.head.timing() is :on_beat { on_beat } else { skin(segment, lane) }
+    for offset in 0..thickness(lane) { picture.ink(x + offset, lane + 1, color) }
+  }
+
+  // The horns over its eyes.
+  head_x = column_at(body.segments[0].position) - left
+  for side in [-2, 1] { picture.ink(head_x + side, 0, rgb(48, 34, 22)) }
+}
+
+// The head lights up while a tap would be on the beat.
+const on_beat = rgb(0, 200, 130)
+
+table thickness(lane: Int) -> Int {
+  0..=1   => 4
+  2       => 2
+  3..=19  => 3
+  20..=22 => 2
+  else    => 1
+}
+
+// Planted segments are dark and lifted ones are pale, and both redden with heat.
+fn skin(segment: Segment, lane: Int) -> Rgb {
+  heat = segment.heat * 100 / max_heat
+  if segment.is_planted { return rgb(34, 44, 30).toward(rgb(170, 0, 0), heat) }
+  pale = if lane / 2 % 2 == 0 { rgb(255, 255, 244) } else { rgb(196, 214, 176) }
+  pale.toward(rgb(255, 72, 40), heat)
+}

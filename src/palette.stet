@@ -1,0 +1,32 @@
+// The colors that the screens share.
+import ./course { Ground }
+import ./paint { Rgb, rgb }
+import ./trail { Quality }
+
+pub const black = rgb(0, 0, 0)
+pub const white = rgb(255, 255, 255)
+
+pub const sand = rgb(232, 192, 124)
+
+// The sun is ahead, so a climb is darker and a descent is brighter.
+pub fn ground(place: Ground) -> Rgb {
+  base = match place.surface {
+    :shade => rgb(128, 140, 168)
+    :sand => sand
+    :scorching => rgb(206, 112, 66)
+  }
+
+  if place.slope > 0 {
+    base.toward(rgb(130, 84, 44), place.slope * 4)
+  } else {
+    base.toward(rgb(255, 244, 208), place.slope * -5)
+  }
+}
+
+pub fn mark(quality: Quality) -> Rgb {
+  match quality {
+    :clean => rgb(92, 54, 24)
+    :off_beat => rgb(112, 56, 190)
+    :skid => rgb(214, 24, 32)
+  }
+}
