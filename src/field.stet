@@ -55,7 +55,14 @@ fn draw_snake(edit picture: Picture, body: Snake, left: Int) {
 
   for lane, segment in body.segments {
     x = column_at(segment.position) - left - thickness(lane) / 2
-    color = if lane < 2 and body.head.timing() is :on_beat { on_beat } else { skin(segment, lane) }
+
+    // The head lights up while a tap would be on the beat.
+    color = if lane < 2 and body.head.timing() is :on_beat {
+      palette.good
+    } else {
+      skin(segment, lane)
+    }
+
     for offset in 0..thickness(lane) { picture.ink(x + offset, lane + 1, color) }
   }
 
@@ -63,9 +70,6 @@ fn draw_snake(edit picture: Picture, body: Snake, left: Int) {
   head_x = column_at(body.segments[0].position) - left
   for side in [-2, 1] { picture.ink(head_x + side, 0, rgb(48, 34, 22)) }
 }
-
-// The head lights up while a tap would be on the beat.
-const on_beat = rgb(0, 200, 130)
 
 table thickness(lane: Int) -> Int {
   0..=1   => 4
@@ -79,6 +83,6 @@ table thickness(lane: Int) -> Int {
 fn skin(segment: Segment, lane: Int) -> Rgb {
   heat = segment.heat * 100 / max_heat
   if segment.is_planted { return rgb(34, 44, 30).toward(rgb(170, 0, 0), heat) }
-  pale = if lane / 2 % 2 == 0 { rgb(255, 255, 244) } else { rgb(196, 214, 176) }
+  pale = if lane / 2 % 2 == 0 { rgb(255, 255, 244) } else { rgb(96, 150, 112) }
   pale.toward(rgb(255, 72, 40), heat)
 }

@@ -8,6 +8,15 @@ pub const white = rgb(255, 255, 255)
 
 pub const sand = rgb(232, 192, 124)
 
+// For text and gauges, which stand on `panel`.
+pub const panel = rgb(30, 24, 28)
+pub const text = rgb(240, 228, 204)
+pub const faint = rgb(150, 136, 124)
+pub const good = rgb(0, 214, 140)
+pub const caution = rgb(255, 190, 50)
+pub const bad = rgb(255, 84, 70)
+pub const off_beat = rgb(190, 150, 255)
+
 // The sun is ahead, so a climb is darker and a descent is brighter.
 pub fn ground(place: Ground) -> Rgb {
   base = match place.surface {

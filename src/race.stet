@@ -42,6 +42,8 @@ pub fn Race.time(self) -> Duration { tick_time * @ticks }
 
 pub fn Race.head_column(self) -> Int { column_at(@snake.segments[0].position) }
 
+pub fn Race.is_head_in_shade(self) -> Bool { @course.ground(@head_column()).surface is :shade }
+
 // Returns none while the race is still on.
 pub fn Race.outcome(self) -> Outcome? {
   claim (result == :scorched) == any segment in @snake.segments { segment.heat >= max_heat }
@@ -56,7 +58,7 @@ pub fn Race.outcome(self) -> Outcome? {
 
 // Returns how a tap would be timed now. There's no beat to miss after a rest in the shade.
 fn Race.timing(self) -> Timing? {
-  if @snake.head is :resting and @course.ground(@head_column()).surface is :shade { return none }
+  if @snake.head is :resting and @is_head_in_shade() { return none }
   @snake.head.timing()
 }
 

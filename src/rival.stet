@@ -32,19 +32,17 @@ pub fn tap(race: Race) -> Contact? {
   demand = coming_demand(race)
   is_due = match race.snake.head {
     :planted(_) => false
-    :resting => not is_in_shade(race) or race.snake.heat() <= cool_enough_to_go
+    :resting => not race.is_head_in_shade() or race.snake.heat() <= cool_enough_to_go
 
     // The steepest slopes need a quicker rhythm, as well as long contacts.
     :swinging(ticks) => {
       ticks >= (if demand > 10 { beat_end - 1 } else { beat_end })
-        and not (is_in_shade(race) and race.snake.heat() >= hot_enough_to_rest)
+        and not (race.is_head_in_shade() and race.snake.heat() >= hot_enough_to_rest)
     }
   }
 
   if is_due { contact_for(demand) } else { none }
 }
-
-fn is_in_shade(race: Race) -> Bool { race.course.ground(race.head_column()).surface is :shade }
 
 // A race that the rival has run, and the column that its head had reached after each tick.
 pub type Run { pub readonly race: Race, columns: List<Int> }

@@ -8,8 +8,9 @@ fn play(crossing: Crossing, earliest: Int, latest: Int, seed: u64, only: Contact
   while race.outcome() is none and race.time() < 5m {
     is_due = match race.snake.head {
       :planted(_) => false
-      :swinging(ticks) => ticks >= swing and not (is_in_shade(race) and race.snake.heat() > 500)
-      :resting => race.snake.heat() < 200 or not is_in_shade(race)
+      :swinging(ticks) =>
+        ticks >= swing and not (race.is_head_in_shade() and race.snake.heat() > 500)
+      :resting => race.snake.heat() < 200 or not race.is_head_in_shade()
     }
 
     if is_due { swing = earliest + rng.below(latest - earliest + 1) }

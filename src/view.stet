@@ -1,8 +1,8 @@
 // Which screen is showing, and what each key does.
 import extra/term_ui as ui
 import ./app { App }
-import ./field
 import ./keys
+import ./race_screen
 import ./race { tick_time }
 
 // This runs again after every key or timer, so the state changes only inside a handler.
@@ -17,6 +17,5 @@ pub fn show(edit game: App) {
   if ui.is_pressed(:char('p')) { game.toggle_pause() }
   if ui.is_pressed(:char('r')) { game.restart() }
   if ui.is_pressed(:char('q')) { ui.quit() }
-  ui.canvas((edit frame) => field.draw(edit frame, 0, game.race))
-  ui.label(" j short   k medium   l long   p pause   r restart   q quit")
+  ui.canvas((edit frame) => race_screen.draw(edit frame, game))
 }

@@ -56,3 +56,16 @@ test "r starts the race again, and forgets a tap that was waiting" {
   game.wait(3)
   expect game.state.race.ticks == 0 and game.state.race.trail.marks.is_empty()
 }
+
+test "the screen says how to start, and warns a snake that lies down on the sand" {
+  var game = Game()
+  expect game.render().text().contains("Tap j to set off")
+  for _ in 0..4 {
+    game.press("j")
+    game.wait(8)
+  }
+
+  expect game.render().text().contains("on the beat") and game.render().text().contains("2.24s")
+  game.wait(10)
+  expect game.render().text().contains("lying on hot sand")
+}

@@ -1,0 +1,124 @@
+// What the player has to watch: the beat, the grip and the heat, and which contact a slope needs.
+import extra/tui { Frame, Run }
+import ./course { Course }
+import ./head { Contact, Head, Timing, beat_end, beat_start, max_flow }
+import ./heat { Heat, max_heat }
+import ./keys
+import ./lettering { bold, colored, faint, plain }
+import ./paint { Rgb }
+import ./palette
+import ./race { Race }
+import ./rival { contact_for }
+import ./snake { Footing }
+
+pub const rows = 2
+
+const second_column = 46
+
+pub fn draw(edit frame: Frame, top: Int, current: Race) {
+  frame.put_row(1, top, beat(current.snake.head) + verdict(current.last_timing))
+  frame.put_row(second_column, top, flow(current.snake.flow))
+  frame.put_row(1, top + 1, grip(current.snake.footing))
+  frame.put_row(second_column, top + 1, warmth(current.snake.heat()))
+}
+
+// A marker crosses this as the head swings.
+fn beat(state: Head) -> List<Run> {
+  swing = match state {
+    :planted(_) => 0
+    :swinging(ticks) => min(ticks, last_shown_swing)
+    :resting => last_shown_swing
+  }
+
+  var runs: List<Run> = [faint("beat ")]
+  for tick in 0..=last_shown_swing {
+    is_beat = beat_start <= tick <= beat_end
+    glyph = if tick == swing { "██" } else if is_beat { "▒▒" } else { "··" }
+    color = if is_beat {
+      palette.good
+    } else if tick == swing {
+      palette.text
+    } else {
+      palette.faint
+    }
+
+    runs.push(colored(glyph, color))
+  }
+
+  runs
+}
+
+const last_shown_swing = 11
+
+fn verdict(timing: Timing?) -> List<Run> {
+  match timing {
+    none => []
+    some(:early) => [colored(" early", palette.off_beat)]
+    some(:on_beat) => [colored(" on the beat", palette.good)]
+    some(:late) => [colored(" late", palette.off_beat)]
+  }
+}
+
+fn flow(level: Int) -> List<Run> {
+  [faint("flow "), colored("◆ ".repeat(level), palette.good), faint("◇ ".repeat(max_flow - level))]
+}
+
+// There's a cell for each planted segment, and then one for each more that the slope demands.
+fn grip(footing: Footing) -> List<Run> {
+  needed = min(footing.grip, footing.demand())
+  lacking = footing.demand() - needed
+  [
+    faint("grip "),
+    colored("█".repeat(needed), palette.caution),
+    colored("▓".repeat(footing.grip - needed), palette.good),
+    colored("x".repeat(lacking), palette.bad),
+    faint("·".repeat(snake.segment_count - footing.grip - lacking)),
+    if footing.is_slipping() {
+      bold(" {footing.grip}/{footing.demand()} SLIPPING", palette.bad)
+    } else {
+      plain(" {footing.grip}, needs {footing.demand()}")
+    },
+  ]
+}
+
+fn warmth(level: Heat) -> List<Run> {
+  percent = level * 100 / max_heat
+  color = if percent >= 75 {
+    palette.bad
+  } else if percent >= 45 {
+    palette.caution
+  } else {
+    palette.good
+  }
+
+  [
+    faint("heat "),
+    colored("█".repeat(percent / 5), color),
+    faint("·".repeat(20 - percent / 5)),
+    bold(" {percent}%", color),
+  ]
+}
+
+// Writes the key that holds the ground, beneath each column of the course from `left` on.
+pub fn draw_hints(edit frame: Frame, row: Int, ground: Course, left: Int) {
+  for x in 0..frame.columns {
+    slope = ground.ground(left + x).slope
+    contact = contact_for(slope.abs())
+    glyph = match (left + x).floor_mod(6) {
+      0 => keys.letter(contact)
+      3 if slope > 0 => '/'
+      3 if slope < 0 => '\\'
+      else => ' '
+    }
+
+    frame.put(x, row, "{glyph}", palette.white.on(hint_color(contact)))
+  }
+}
+
+fn hint_color(contact: Contact) -> Rgb {
+  match contact {
+    :short => paint.rgb(44, 104, 76)
+    :medium => paint.rgb(170, 112, 10)
+    :long => paint.rgb(168, 40, 40)
+  }
+}

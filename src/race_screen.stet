@@ -1,0 +1,60 @@
+// The screen during a race.
+import extra/tui { Frame }
+import ./app { App }
+import ./field
+import ./gauges
+import ./lettering { bold, faint, plain, seconds }
+import ./palette
+
+pub fn draw(edit frame: Frame, game: App) {
+  gauges_top = frame.rows - 1 - gauges.rows
+  field_top = gauges_top - 1 - field.rows
+  left = field.left_edge(game.race.snake, frame.columns)
+
+  lettering.clear(edit frame)
+  field.draw(edit frame, field_top, game.race)
+  gauges.draw_hints(edit frame, gauges_top - 1, game.race.course, left)
+  gauges.draw(edit frame, gauges_top, game.race)
+  draw_heading(edit frame, game)
+  lettering.put_keys(edit frame, [
+    ("j", "short"),
+    ("k", "medium"),
+    ("l", "long"),
+    ("p", "pause"),
+    ("r", "restart"),
+    ("q", "quit"),
+  ])
+
+  if notice(game) is some(message) {
+    lettering.put_centered(edit frame, field_top - 1, [bold("  {message}  ", palette.caution)])
+  }
+}
+
+fn draw_heading(edit frame: Frame, game: App) {
+  frame.put_row(1, 0, [bold(game.crossing.title, palette.sand)])
+  lettering.put_right(edit frame, 0, [
+    bold(seconds(game.race.time())),
+    faint("   to beat "),
+    plain(seconds(game.rival.race.time())),
+  ])
+}
+
+fn notice(game: App) -> Str? {
+  if game.is_paused { return "Paused. Tap to go on." }
+  if game.race.ticks == 0 {
+    return "Tap j to set off, then again each time the head turns green."
+  }
+
+  if game.race.outcome() is some(outcome) {
+    return match outcome {
+      :arrived => "Shade at last!"
+      :scorched => "Scorched!"
+    }
+  }
+
+  if game.race.snake.head is :resting and not game.race.is_head_in_shade() {
+    return "You're lying on hot sand. Tap!"
+  }
+
+  none
+}
