@@ -23,12 +23,19 @@ const flat_shade = Ground { slope: 0, surface: :shade }
 pub data Stretch { columns: Size, ground: Ground }
 
 // All the ground between the shade where a race starts and the shade where it ends.
-pub type Course { columns: List<Ground> }
+pub type Course {
+  columns: List<Ground>,
+  // The height at the start of each column, and then that of the far shade.
+  heights: List<Int>,
+}
+  claim @heights.size == @columns.size + 1
 
 pub fn Course.new(stretches: [Stretch]) -> Course {
   var columns = List<Ground>()
   for stretch in stretches { columns.grow_by(stretch.columns, stretch.ground) }
-  Course { columns }
+  var heights: List<Int> = [0]
+  for column, ground in columns { heights.push(heights[column] + ground.slope) }
+  Course { columns, heights }
 }
 
 // The first column of the far shade.
@@ -40,6 +47,9 @@ pub fn Course.ground(self, column: Int) -> Ground {
 
   @columns.get(column) else flat_shade
 }
+
+// The shade at either end is level.
+pub fn Course.height(self, column: Int) -> Int { @heights[column.clamp(0, @length())] }
 
 pub fn Course.ground_under(self, position: Int) -> Ground { @ground(column_at(position)) }
 

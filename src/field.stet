@@ -11,12 +11,8 @@ import ./trail { Spot }
 // Each lane is one pixel high, and there's a spare one above and below.
 pub const rows = segment_count / 2 + 1
 
-// Returns the column of the course that's at the left of the screen. The view follows the middle of
-// the body, which moves far more evenly than the head does.
-pub fn left_edge(body: Snake, width: Size) -> Int {
-  middle = body.segments.sum(segment => segment.position).floor_div(segment_count)
-  column_at(middle) - width * 2 / 5
-}
+// Returns the column of the course that's at the left of the screen.
+pub fn left_edge(body: Snake, width: Size) -> Int { body.middle_column() - width * 2 / 5 }
 
 pub fn draw(edit frame: Frame, top: Int, current: Race) {
   left = left_edge(current.snake, frame.columns)

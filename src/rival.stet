@@ -44,19 +44,21 @@ pub fn tap(race: Race) -> Contact? {
   if is_due { contact_for(demand) } else { none }
 }
 
-// A race that the rival has run, and the column that its head had reached after each tick.
+// A race that the rival has run, and the column that its middle had reached after each tick.
 pub type Run { pub readonly race: Race, columns: List<Int> }
 
 pub fn Run.new(take course: Course) -> Run {
   var race = Race.new(course)
-  var columns: List<Int> = [race.head_column()]
+  var columns: List<Int> = [race.snake.middle_column()]
   while race.outcome() is none {
     race.tick(tap(race))
-    columns.push(race.head_column())
+    columns.push(race.snake.middle_column())
   }
 
   Run { race, columns }
 }
 
 // It stays where it finished.
-pub fn Run.column_after(self, ticks: Size) -> Int { @columns.get(ticks) else @race.head_column() }
+pub fn Run.column_after(self, ticks: Size) -> Int {
+  @columns.get(ticks) else @race.snake.middle_column()
+}

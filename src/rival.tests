@@ -28,7 +28,7 @@ test "the rival crosses every course without missing a beat" {
   run = Run.new(each(Crossing.all).course())
   expect run.race.outcome() == :arrived and run.race.tally.rhythm() == 100
   expect run.column_after(0) < 0
-  expect run.column_after(run.race.ticks + 99) == run.race.head_column()
+  expect run.column_after(run.race.ticks + 99) == run.race.snake.middle_column()
 }
 
 test "a sharp rhythm beats the rival on every course" {

@@ -3,7 +3,7 @@
 // The snake lies across its direction of travel, and each segment keeps to a lane of its own. In
 // each tick, a segment does what the one before it did in the last tick, `slant` further on. So a
 // patch stays where it was put while it passes down the body, along a slanted line.
-import ./course { Course, Slope, steps_per_column }
+import ./course { Course, Slope, column_at, steps_per_column }
 import ./head { Contact, Flow, Head, flow_after }
 import ./heat { Heat, heat_after, max_heat }
 
@@ -80,6 +80,11 @@ pub type Snake {
 
 pub fn Snake.new() -> Snake {
   Snake { segments: List.filled_by(segment_count, i => Segment { position: start + i * slant }) }
+}
+
+// The middle of the body moves far more evenly than the head does.
+pub fn Snake.middle_column(self) -> Int {
+  column_at(@segments.sum(segment => segment.position).floor_div(segment_count))
 }
 
 // The heat of its hottest segment.
