@@ -17,7 +17,7 @@ pub fn Span.x(self, column: Int, width: Size) -> Int {
   ((column - @first) * width).floor_div(@end - @first)
 }
 
-fn Span.column(self, x: Int, width: Size) -> Int {
+pub fn Span.column(self, x: Int, width: Size) -> Int {
   @first + (2 * x + 1) * (@end - @first) / (2 * width)
 }
 
