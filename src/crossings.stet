@@ -32,7 +32,7 @@ fn stretches(crossing: Crossing) -> List<Stretch> {
       sand(50, 8),
       sand(12, 2),
       sand(50, -4),
-      sand(20),
+      shade(42),
       sand(14, 6),
       sand(40, 10),
       sand(12, 2),

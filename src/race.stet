@@ -44,6 +44,13 @@ pub fn Race.head_column(self) -> Int { column_at(@snake.segments[0].position) }
 
 pub fn Race.is_head_in_shade(self) -> Bool { @course.ground(@head_column()).surface is :shade }
 
+// The tail lies well ahead of the head, so it can be in the sun while the head is not.
+pub fn Race.is_lying_in_sun(self) -> Bool {
+  @snake.head is :resting and @snake.segments.any(segment => {
+    segment.is_planted and @course.ground_under(segment.position).surface is not :shade
+  })
+}
+
 // Returns none while the race is still on.
 pub fn Race.outcome(self) -> Outcome? {
   claim (result == :scorched) == any segment in @snake.segments { segment.heat >= max_heat }

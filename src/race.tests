@@ -48,6 +48,19 @@ test "taps are tallied by their timing, apart from one that ends a rest in the s
   expect race.tally.rhythm() == 50
 }
 
+test "a first tap with none after it leaves the snake safe in the shade" {
+  var race = Race.new(Course.new([scorching(50)]))
+  race.stride(each(Contact.all), 300)
+  expect race.snake.heat() == 0 and not race.is_lying_in_sun()
+}
+
+test "a snake is lying in the sun even if only its tail is" {
+  var race = Race.new(Course.new([sand(50)]))
+  race.stride(:short, 6)
+  race.stride(:short, 50)
+  expect race.is_head_in_shade() and race.is_lying_in_sun()
+}
+
 data Stride { contact: Contact, swing: Pause }
 
 type Pause = Int where 0 <= it <= 20

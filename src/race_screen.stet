@@ -64,9 +64,7 @@ fn notice(game: App) -> Str? {
     }
   }
 
-  if game.race.snake.head is :resting and not game.race.is_head_in_shade() {
-    return "You're lying on hot sand. Tap!"
-  }
+  if game.race.is_lying_in_sun() { return "You're lying on hot sand. Tap!" }
 
   none
 }

@@ -12,8 +12,8 @@ pub const segment_count = 24
 // How far a planted segment is ahead of a planted one before it.
 pub const slant = 7
 
-// The whole snake starts in the shade.
-const start = -20 * steps_per_column
+// The snake starts deep enough in the shade that a first tap, with none after it, leaves it there.
+const start = -26 * steps_per_column
 
 pub data Segment {
   position: Int,

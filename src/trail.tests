@@ -25,9 +25,9 @@ fn mark_in_head_lane(trail: Trail, track: Size) -> Mark? {
 
 test "a steady rhythm leaves evenly spaced tracks, which slant forward from head to tail" {
   trail = trail_of(:medium, 6)
-  expect columns(trail, 0)[4..9] == [17, 29, 41, 53, 65]
-  expect columns(trail, 10)[4..9] == [24, 36, 48, 60, 72]
-  expect columns(trail, 20)[4..9] == [31, 43, 55, 67, 79]
+  expect columns(trail, 0)[4..9] == [11, 23, 35, 47, 59]
+  expect columns(trail, 10)[4..9] == [18, 30, 42, 54, 66]
+  expect columns(trail, 20)[4..9] == [25, 37, 49, 61, 73]
 }
 
 test "a mark is as deep as its contact was long" {
