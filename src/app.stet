@@ -1,16 +1,24 @@
-// The state of the whole game. This module knows nothing about the screen or the clock.
+// The state of the whole game. This module knows nothing about the terminal or the clock.
 import ./crossings { Crossing }
 import ./head { Contact }
 import ./race { Race }
 import ./rival
 
+// How long the last moment of a race stays on the screen.
+const ending_ticks = 16
+
+pub type Stage = racing | paused | ending(ticks_left: Size) | results
+
 pub type App {
   pub readonly crossing: Crossing,
   pub readonly race: Race,
   pub readonly rival: Frozen<rival.Run>,
-  pub readonly is_paused: Bool = false,
+  pub readonly stage: Stage = :racing,
   // A tap waits here for the next tick.
   tapped: Contact? = none,
+  // The fastest arrival on each course. The current race is added when it's left, so that its
+  // results can be set beside the best before it.
+  bests: Map<Crossing, Frozen<Race>> = Map(),
 }
 
 pub fn App.new(crossing: Crossing) -> App {
@@ -21,20 +29,40 @@ pub fn App.new(crossing: Crossing) -> App {
   }
 }
 
-pub fn App.restart(edit self) {
-  @race = Race.new(@crossing.course())
-  @is_paused = false
-  @tapped = none
+pub fn App.best(self, crossing: Crossing) -> read Frozen<Race>? { @bests.get(crossing) }
+
+// Whether the current race has arrived, and faster than any before it on this course.
+pub fn App.is_new_best(self) -> Bool {
+  if @race.outcome() != :arrived { return false }
+  best = @best(@crossing) else return true
+  @race.ticks < best.ticks
 }
 
-pub fn App.toggle_pause(edit self) { @is_paused = not @is_paused }
+// Leaves the current race, and lines up for a new one.
+pub fn App.start(edit self, crossing: Crossing) {
+  if @is_new_best() { @bests[@crossing] = Frozen.of(@race) }
+  self = App { ..App.new(crossing), bests: @bests }
+}
+
+pub fn App.toggle_pause(edit self) {
+  if @stage is :racing { @stage = :paused } else if @stage is :paused { @stage = :racing }
+}
 
 // A tap also ends a pause, so that the player can come back in on the beat.
 pub fn App.tap(edit self, contact: Contact) {
+  if @stage is not :racing | :paused { return }
   @tapped = contact
-  @is_paused = false
+  @stage = :racing
 }
 
 pub fn App.tick(edit self) {
-  if not @is_paused { @race.tick(@tapped.take()) }
+  match @stage {
+    :racing => {
+      @race.tick(@tapped.take())
+      if @race.outcome() is not none { @stage = :ending(ending_ticks) }
+    }
+    :ending(0) => @stage = :results
+    :ending(ticks_left) => @stage = :ending(ticks_left - 1)
+    :paused | :results => {}
+  }
 }

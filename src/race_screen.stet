@@ -52,7 +52,7 @@ fn draw_heading(edit frame: Frame, game: App) {
 }
 
 fn notice(game: App) -> Str? {
-  if game.is_paused { return "Paused. Tap to go on." }
+  if game.stage is :paused { return "Paused. Tap to go on." }
   if game.race.ticks == 0 {
     return "Tap j to set off, then again each time the head turns green."
   }

@@ -3,6 +3,7 @@ import extra/term_ui as ui
 import ./app { App }
 import ./keys
 import ./race_screen
+import ./results_screen
 import ./race { tick_time }
 
 // This runs again after every key or timer, so the state changes only inside a handler.
@@ -15,7 +16,10 @@ pub fn show(edit game: App) {
   })
 
   if ui.is_pressed(:char('p')) { game.toggle_pause() }
-  if ui.is_pressed(:char('r')) { game.restart() }
+  if ui.is_pressed(:char('r')) { game.start(game.crossing) }
   if ui.is_pressed(:char('q')) { ui.quit() }
-  ui.canvas((edit frame) => race_screen.draw(edit frame, game))
+  ui.canvas((edit frame) => match game.stage {
+    :racing | :paused | :ending(_) => race_screen.draw(edit frame, game)
+    :results => results_screen.draw(edit frame, game)
+  })
 }

@@ -1,5 +1,6 @@
 // A Session runs the view with no terminal.
 import extra/tui { Frame }
+import ./rival
 
 type Game { state: App, session: ui.Session }
 
@@ -23,6 +24,17 @@ fn Game.wait(edit self, ticks: Int) {
   for _ in 0..ticks {
     @session.advance(tick_time)
     _ = @render()
+  }
+}
+
+// Plays to the results as the rival would, after `delay` ticks more in the first shade. It leaves
+// out the screen until then, for speed.
+fn Game.finish(edit self, delay: Int = 0) {
+  if delay > 0 { @state.tap(:short) }
+  for _ in 0..delay { @state.tick() }
+  while @state.stage is not :results {
+    if rival.tap(@state.race) is some(contact) { @state.tap(contact) }
+    @state.tick()
   }
 }
 
@@ -68,4 +80,34 @@ test "the screen says how to start, and warns a snake that lies down on the sand
   expect game.render().text().contains("on the beat") and game.render().text().contains("2.24s")
   game.wait(10)
   expect game.render().text().contains("lying on hot sand")
+}
+
+test "the results set this run beside the rival's, and then beside the best too" {
+  var game = Game()
+  game.finish(delay: 60)
+  first = game.render().text()
+  expect first.contains("behind the rival. Your best yet!") and not first.contains("Old best")
+  expect first.contains("This run") and first.contains("Rival      20.79s    rhythm 100%")
+
+  game.press("r")
+  game.finish()
+  second = game.render().text()
+  expect second.contains("A dead heat.") and second.contains("This run   20.79s")
+  expect second.contains("Old best")
+
+  game.press("r")
+  game.finish(delay: 60)
+  expect game.render().text().contains("Your best  20.79s")
+}
+
+test "a scorched snake is shown its trail too" {
+  var game = Game()
+  for _ in 0..5 {
+    game.press("j")
+    game.wait(8)
+  }
+
+  game.wait(140)
+  screen = game.render().text()
+  expect screen.contains("Scorched before the shade.") and screen.contains("This run   scorched")
 }

@@ -1,0 +1,53 @@
+// Plays to the results as the rival would, after lying in the first shade for `delay` ticks more.
+fn App.finish(edit self, delay: Int) {
+  @tap(:short)
+  for _ in 0..delay { @tick() }
+  while @stage is not :results {
+    if rival.tap(@race) is some(contact) { @tap(contact) }
+    @tick()
+  }
+}
+
+test "only a faster arrival replaces the best, and each course has its own" {
+  var game = App.new(:ripples)
+  game.finish(40)
+  first = game.race.ticks
+  expect game.is_new_best() and game.best(:ripples) is none
+
+  game.start(:ripples)
+  game.finish(each(40, 50))
+  expect not game.is_new_best()
+
+  game.start(:ripples)
+  expect game.best(:ripples)?.ticks == first
+  game.finish(30)
+  expect game.is_new_best() and game.best(:ripples)?.ticks == first
+
+  game.start(:saddle)
+  expect game.best(:ripples)?.ticks == first - 10 and game.best(:saddle) is none
+}
+
+test "a race that's scorched or given up is no best, however short" {
+  var game = App.new(:ripples)
+  for _ in 0..5 {
+    game.tap(:short)
+    for _ in 0..8 { game.tick() }
+  }
+
+  if each(true, false) {
+    while game.stage is not :results { game.tick() }
+    expect game.race.outcome() == :scorched
+  }
+
+  game.start(:ripples)
+  expect game.best(:ripples) is none
+}
+
+test "taps that run on past the finish don't dismiss the results" {
+  var game = App.new(:ripples)
+  game.finish(1)
+  game.tap(:short)
+  game.toggle_pause()
+  game.tick()
+  expect game.stage is :results
+}

@@ -1,0 +1,114 @@
+// The screen after a race, which lays out its trail beside the player's best and the rival's.
+import extra/tui { Frame, Run }
+import ./app { App }
+import ./lettering { bold, colored, faint, plain, seconds }
+import ./palette
+import ./race { Race, Tally, tick_time }
+import ./skyline
+import ./strip
+
+const overview_top = 1
+const overview_rows = 3
+const strips_top = overview_top + overview_rows
+
+// For the legend, the advice and the keys.
+const footer_rows = 4
+
+pub fn draw(edit frame: Frame, game: App) {
+  var names: List<Str> = ["This run"], races: List<Race> = [game.race]
+  if game.best(game.crossing) is some(best) {
+    names.push(if game.is_new_best() { "Old best" } else { "Your best" })
+    races.push(best.value)
+  }
+
+  names.push("Rival")
+  races.push(game.rival.race)
+
+  // Each trail has a caption above it. One that was too tall for its width would lose its slant.
+  room = (frame.rows - strips_top - footer_rows) / races.size
+  rows = min(room - 1, frame.columns / 20).clamp(1, 6)
+  pitch = rows + if room > rows + 1 { 2 } else { 1 }
+  span = strip.span_of(races)
+
+  lettering.clear(edit frame)
+  frame.put_row(1, 0, [bold("{game.crossing.title}   ", palette.sand), headline(game)])
+  skyline.draw_overview(edit frame, overview_top, overview_rows, game.race.course, span)
+  for place, shown in races {
+    top = strips_top + (place + 1) * pitch - rows
+    frame.put_row(1, top - 1, caption(names[place], shown))
+    strip.draw(edit frame, top, rows, shown, span)
+  }
+
+  frame.put_row(1, frame.rows - 3, legend())
+  frame.put_row(1, frame.rows - 2, [plain(advice(game.race))])
+  lettering.put_keys(edit frame, [("r", "race again"), ("q", "quit")])
+}
+
+fn headline(game: App) -> Run {
+  if game.race.outcome() == :scorched { return bold("Scorched before the shade.", palette.bad) }
+  lead = game.rival.race.time() - game.race.time()
+  record = if game.is_new_best() { " Your best yet!" } else { "" }
+  if lead > 0s {
+    return bold("You beat the rival by {seconds(lead)}.{record}", palette.good)
+  }
+
+  if lead == 0s { return bold("A dead heat.{record}", palette.caution) }
+  bold("Safe, but {seconds(0s - lead)} behind the rival.{record}", palette.caution)
+}
+
+fn caption(name: Str, shown: Race) -> List<Run> {
+  tally = shown.tally
+  time = if shown.outcome() == :arrived { seconds(shown.time()) } else { "scorched" }
+  rhythm = if tally.rhythm() is some(percent) { "{percent}%" } else { "-" }
+  [
+    bold(name.pad_end(11)),
+    bold(time.pad_end(10), palette.sand),
+    faint("rhythm "),
+    plain(rhythm.pad_end(6)),
+    faint("early "),
+    plain("{tally.early}".pad_end(5)),
+    faint("late "),
+    plain("{tally.late}".pad_end(5)),
+    faint("slipped "),
+    plain(seconds(tick_time * tally.slips)),
+  ]
+}
+
+fn legend() -> List<Run> {
+  [
+    colored("⠱⡀ on the beat   ", palette.sand),
+    colored("⠱⡀ off the beat   ", palette.off_beat),
+    colored("⣷⡄ skid", palette.bad),
+  ]
+}
+
+// Names what cost the most.
+fn advice(shown: Race) -> Str {
+  if shown.outcome() == :scorched {
+    return "Contact soaks up heat. Use j wherever it holds, and rest under any bush."
+  }
+
+  advice_for(shown.tally)
+}
+
+fn advice_for(tally: Tally) -> Str {
+  misses = tally.early + tally.late
+  if misses * 4 > tally.on_beat {
+    if tally.early > tally.late {
+      return "You're rushing. Let the head swing until it turns green."
+    }
+
+    return "You're dragging. Tap as the head slows, before it stops."
+  }
+
+  if tick_time * tally.slips > 2s {
+    return "Grip takes two strides to build, so change to k or l before a climb."
+  }
+
+  "A clean rhythm. To go faster, tap early in the green, and slide down on j."
+}
+
+expect advice_for(Tally { early: 9, on_beat: 20, late: 2 }).contains("rushing")
+expect advice_for(Tally { early: 2, on_beat: 20, late: 9 }).contains("dragging")
+expect advice_for(Tally { on_beat: 20, slips: 40 }).contains("before a climb")
+expect advice_for(Tally { on_beat: 20, late: 1, slips: 4 }).contains("clean")
