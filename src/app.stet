@@ -7,13 +7,14 @@ import ./rival
 // How long the last moment of a race stays on the screen.
 const ending_ticks = 16
 
-pub type Stage = racing | paused | ending(ticks_left: Size) | results
+// While the player is choosing, the race is the rival's demonstration.
+pub type Stage = choosing | racing | paused | ending(ticks_left: Size) | results
 
 pub type App {
   pub readonly crossing: Crossing,
   pub readonly race: Race,
   pub readonly rival: Frozen<rival.Run>,
-  pub readonly stage: Stage = :racing,
+  pub readonly stage: Stage = :choosing,
   // A tap waits here for the next tick.
   tapped: Contact? = none,
   // The fastest arrival on each course. The current race is added when it's left, so that its
@@ -33,15 +34,21 @@ pub fn App.best(self, crossing: Crossing) -> read Frozen<Race>? { @bests.get(cro
 
 // Whether the current race has arrived, and faster than any before it on this course.
 pub fn App.is_new_best(self) -> Bool {
-  if @race.outcome() != :arrived { return false }
+  if @stage is :choosing or @race.outcome() != :arrived { return false }
   best = @best(@crossing) else return true
   @race.ticks < best.ticks
 }
 
-// Leaves the current race, and lines up for a new one.
-pub fn App.start(edit self, crossing: Crossing) {
+// Leaves the current race for the list of courses.
+pub fn App.choose(edit self, crossing: Crossing) {
   if @is_new_best() { @bests[@crossing] = Frozen.of(@race) }
   self = App { ..App.new(crossing), bests: @bests }
+}
+
+// Leaves the current race, and lines up for a new one.
+pub fn App.start(edit self, crossing: Crossing) {
+  @choose(crossing)
+  @stage = :racing
 }
 
 pub fn App.toggle_pause(edit self) {
@@ -57,6 +64,8 @@ pub fn App.tap(edit self, contact: Contact) {
 
 pub fn App.tick(edit self) {
   match @stage {
+    :choosing if @race.outcome() is none => @race.tick(rival.tap(@race))
+    :choosing => @race = Race.new(@crossing.course())
     :racing => {
       @race.tick(@tapped.take())
       if @race.outcome() is not none { @stage = :ending(ending_ticks) }

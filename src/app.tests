@@ -10,6 +10,7 @@ fn App.finish(edit self, delay: Int) {
 
 test "only a faster arrival replaces the best, and each course has its own" {
   var game = App.new(:ripples)
+  game.start(:ripples)
   game.finish(40)
   first = game.race.ticks
   expect game.is_new_best() and game.best(:ripples) is none
@@ -29,6 +30,7 @@ test "only a faster arrival replaces the best, and each course has its own" {
 
 test "a race that's scorched or given up is no best, however short" {
   var game = App.new(:ripples)
+  game.start(:ripples)
   for _ in 0..5 {
     game.tap(:short)
     for _ in 0..8 { game.tick() }
@@ -45,9 +47,22 @@ test "a race that's scorched or given up is no best, however short" {
 
 test "taps that run on past the finish don't dismiss the results" {
   var game = App.new(:ripples)
+  game.start(:ripples)
   game.finish(1)
   game.tap(:short)
   game.toggle_pause()
   game.tick()
   expect game.stage is :results
+}
+
+test "the demonstration goes round again, and is never taken for the player's best" {
+  var game = App.new(:ripples)
+  while game.race.outcome() is none { game.tick() }
+  if each(true, false) {
+    game.tick()
+    expect game.race.ticks == 0 and game.stage is :choosing
+  }
+
+  game.start(:ripples)
+  expect game.best(:ripples) is none
 }

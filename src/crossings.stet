@@ -9,6 +9,11 @@ pub table Crossing | title: Str        | advice: Str {
   noon             | "High Noon"       | "All of it, with one bush to rest under."
 }
 
+// Returns the course that's this many places further down the list, which wraps around.
+pub fn Crossing.after(self, places: Int) -> Crossing {
+  Crossing.all[(Int(self) + places).floor_mod(Crossing.all.size)]
+}
+
 pub fn Crossing.course(self) -> Course { Course.new(stretches(self)) }
 
 // A snake that lies down reaches 17 columns past its head, so shade has to be much wider than that.

@@ -1,31 +1,24 @@
 // The screen during a race.
 import extra/tui { Frame }
 import ./app { App }
-import ./field
 import ./gauges
 import ./lettering { bold, faint, plain, seconds }
 import ./palette
-import ./skyline { Horizon, Marker }
+import ./scene
+import ./skyline { Marker }
 
 const sky_top = 2
 
 pub fn draw(edit frame: Frame, game: App) {
   gauges_top = frame.rows - 1 - gauges.rows
-  field_top = gauges_top - 1 - field.rows
-  left = field.left_edge(game.race.snake, frame.columns)
-  focus = game.race.snake.middle_column()
   markers = [
     Marker { column: game.rival.column_after(game.race.ticks), glyph: '▽' },
-    Marker { column: focus, glyph: '▼' },
+    Marker { column: game.race.snake.middle_column(), glyph: '▼' },
   ]
 
-  // The sky takes up whatever rows are spare.
   lettering.clear(edit frame)
   skyline.draw_progress(edit frame, 1, game.race.course, markers)
-  horizon = Horizon { top: sky_top, rows: max(field_top - sky_top, 0), left, focus }
-  horizon.draw(edit frame, game.race.course, markers)
-  field.draw(edit frame, field_top, game.race)
-  gauges.draw_hints(edit frame, gauges_top - 1, game.race.course, left)
+  scene.draw(edit frame, sky_top, gauges_top, game.race, markers)
   gauges.draw(edit frame, gauges_top, game.race)
   draw_heading(edit frame, game)
   lettering.put_keys(edit frame, [
@@ -34,6 +27,7 @@ pub fn draw(edit frame: Frame, game: App) {
     ("l", "long"),
     ("p", "pause"),
     ("r", "restart"),
+    ("esc", "courses"),
     ("q", "quit"),
   ])
 

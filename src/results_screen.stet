@@ -41,7 +41,12 @@ pub fn draw(edit frame: Frame, game: App) {
 
   frame.put_row(1, frame.rows - 3, legend())
   frame.put_row(1, frame.rows - 2, [plain(advice(game.race))])
-  lettering.put_keys(edit frame, [("r", "race again"), ("q", "quit")])
+  lettering.put_keys(edit frame, [
+    ("r", "race again"),
+    ("enter", "next course"),
+    ("esc", "courses"),
+    ("q", "quit"),
+  ])
 }
 
 fn headline(game: App) -> Run {

@@ -2,11 +2,14 @@
 import extra/tui { Frame }
 import ./rival
 
+const escape = "\x1b"
+
 type Game { state: App, session: ui.Session }
 
+// Returns a game that's lined up for the first course.
 fn Game.new(size: (Int, Int) = (80, 24)) -> Game {
   var game = Game { state: App.new(:ripples), session: ui.Session.new(size) }
-  _ = game.render()
+  game.press("\r")
   game
 }
 
@@ -110,4 +113,69 @@ test "a scorched snake is shown its trail too" {
   game.wait(140)
   screen = game.render().text()
   expect screen.contains("Scorched before the shade.") and screen.contains("This run   scorched")
+}
+
+test "the list of courses wraps around, and Enter races the chosen one" {
+  var game = Game()
+  game.press(escape)
+  expect game.render().text().contains("> Morning Ripples")
+  game.press("\x1b[A")
+  expect game.render().text().contains("> High Noon")
+  game.press("\x1b[B\x1b[B")
+  game.wait(20)
+  expect game.state.race.ticks == 20
+  game.press("\r")
+  expect game.state.crossing == :saddle and game.state.stage is :racing
+  expect game.state.race.ticks == 0
+}
+
+test "Enter goes on from the results to the next course, and the list shows the best" {
+  var game = Game()
+  game.finish()
+  game.press("\r")
+  expect game.state.crossing == :saddle and game.state.stage is :racing
+  game.press(escape)
+  expect game.render().text().lines()[1].contains("best 20.79s")
+}
+
+test "q quits from every screen" {
+  var game = Game()
+  each(game.press(escape), game.press("k"), game.press("p"), game.finish())
+  game.press("q")
+  expect game.session.has_quit()
+}
+
+test "every screen can be drawn at any size" {
+  var game = Game((each(0, 1, 7, 80, 300), each(0, 1, 9, 24, 90)))
+  game.press("k")
+  game.wait(3)
+  game.finish()
+  _ = game.render()
+  game.press(escape)
+  game.wait(3)
+}
+
+type Input = short | medium | long | pause | restart | enter | back | down | wait(Pause)
+type Pause = Int where 0 <= it <= 12
+
+test "no keys take a best time away, or break a screen" (inputs: List<Input>) {
+  var game = Game((30, 20))
+  game.finish(delay: 30)
+  time = game.state.race.time()
+  for input in inputs {
+    match input {
+      :short => game.press("j")
+      :medium => game.press("k")
+      :long => game.press("l")
+      :pause => game.press("p")
+      :restart => game.press("r")
+      :enter => game.press("\r")
+      :back => game.press(escape)
+      :down => game.press("\x1b[B")
+      :wait(ticks) => game.wait(ticks)
+    }
+  }
+
+  game.press(escape)
+  expect game.state.best(:ripples) is some(best) and best.time() <= time
 }

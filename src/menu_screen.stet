@@ -1,0 +1,36 @@
+// The screen for choosing a course. The rival races the chosen one, to show how it's done.
+import extra/tui { Frame, Run }
+import ./app { App }
+import ./crossings { Crossing }
+import ./lettering { bold, colored, faint, plain, seconds }
+import ./palette
+import ./scene
+
+const list_top = 1
+
+const rules: [Str; 2] = [
+  "Each tap plants a patch at the head. Tap again when the head turns green.",
+  "j is short and fast, but slips. l is long and grips, but burns. k is between.",
+]
+
+pub fn draw(edit frame: Frame, game: App) {
+  rules_top = frame.rows - 1 - rules.size
+  lettering.clear(edit frame)
+  scene.draw(edit frame, list_top + Crossing.all.size, rules_top, game.race, [])
+  for line, rule in rules { frame.put_row(1, rules_top + line, [plain(rule)]) }
+  lettering.put_keys(edit frame, [("↑ ↓", "choose"), ("enter", "race"), ("q", "quit")])
+
+  // This comes last, so that it's whole even if the terminal is too short for the scene.
+  frame.put_row(1, 0, [bold("S I D E W I N D E R   C R O S S I N G", palette.sand)])
+  for place, crossing in Crossing.all { frame.put_row(1, list_top + place, entry(game, crossing)) }
+}
+
+fn entry(game: App, crossing: Crossing) -> List<Run> {
+  title = crossing.title.pad_end(17)
+  best = if game.best(crossing) is some(race) { "best {seconds(race.time())}" } else { "" }
+  if crossing == game.crossing {
+    [bold("> {title}", palette.good), plain(crossing.advice.pad_end(47)), bold(best, palette.sand)]
+  } else {
+    [plain("  {title}"), faint(crossing.advice.pad_end(47)), colored(best, palette.sand)]
+  }
+}
