@@ -4,7 +4,7 @@ import ./course { Course, Stretch, sand, scorching, shade }
 pub table Crossing | title: Str        | advice: Str {
   ripples          | "Morning Ripples" | "Easy sand. Find the beat."
   saddle           | "The Saddle"      | "Lengthen your contacts before each climb."
-  pan              | "Ironstone Pan"   | "Dark sand scorches. Barely touch it."
+  pan              | "Ironstone Pan"   | "Rusty sand scorches. Barely touch it."
   wall             | "The Wall"        | "Climb, cool off under the bush, then slide."
   noon             | "High Noon"       | "All of it, with one bush to rest under."
 }

@@ -68,17 +68,18 @@ fn draw_snake(edit picture: Picture, body: Snake, left: Int) {
 }
 
 table thickness(lane: Int) -> Int {
-  0..=1   => 4
-  2       => 2
-  3..=19  => 3
-  20..=22 => 2
-  else    => 1
+  0..=1  => 4
+  2      => 2
+  3..=19 => 3
+  else   => 2
 }
 
 // Planted segments are dark and lifted ones are pale, and both redden with heat.
 fn skin(segment: Segment, lane: Int) -> Rgb {
   heat = segment.heat * 100 / max_heat
   if segment.is_planted { return rgb(34, 44, 30).toward(rgb(170, 0, 0), heat) }
-  pale = if lane / 2 % 2 == 0 { rgb(255, 255, 244) } else { rgb(96, 150, 112) }
+
+  // Its bands line up with the rows of cells.
+  pale = if (lane + 1) / 2 % 2 == 0 { rgb(255, 255, 244) } else { rgb(96, 150, 112) }
   pale.toward(rgb(255, 72, 40), heat)
 }

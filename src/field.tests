@@ -25,9 +25,9 @@ test "the snake stays in view, with room to see ahead" {
 test "the snake is drawn with its tracks behind it, and clean sand ahead" {
   expect drawn(race_after(106, :medium))[3..8] == [
     " ▀▄          ▀▄          ▀▄         ▀▀▀▄",
-    "  ▀▄          ▀▄          ▀▄      ▄▄▀▀▀",
-    "    █           █           █ ▄▄▀▀▀",
+    "  ▀▄          ▀▄          ▀▄      ▄▄█▀▀",
+    "    █           █           █ ▄▄█▀▀",
     "     ▀▄          ▀▄          ▀▀▀",
-    "       █           █          ▀▀▀",
+    "       █           █          ███",
   ]
 }

@@ -117,7 +117,7 @@ pub fn draw_hints(edit frame: Frame, row: Int, ground: Course, left: Int) {
 
 fn hint_color(contact: Contact) -> Rgb {
   match contact {
-    :short => paint.rgb(44, 104, 76)
+    :short => paint.rgb(20, 108, 76)
     :medium => paint.rgb(170, 112, 10)
     :long => paint.rgb(168, 40, 40)
   }

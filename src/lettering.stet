@@ -22,8 +22,8 @@ pub fn put_right(edit frame: Frame, row: Int, runs: [Run]) {
   frame.put_row(frame.columns - 1 - tui.row_width(runs), row, runs)
 }
 
-pub fn put_centered(edit frame: Frame, row: Int, runs: [Run]) {
-  frame.put_row((frame.columns - tui.row_width(runs)) / 2, row, runs)
+pub fn put_centered(edit frame: Frame, row: Int, run: Run) {
+  frame.put((frame.columns - run.text.char_count()) / 2, row, run.text, run.style)
 }
 
 // Lists keys and what they do, on the last row.

@@ -2,6 +2,10 @@
 import sockets { FakeSignals }
 import system { FakeEnv, FakeLog, FakeStdin, FakeStdout }
 import unix { FakeTerminal }
+import ./crossings { Crossing }
+import ./keys
+import ./race { Race, tick_time }
+import ./rival
 
 with Env = FakeEnv.new(),
   Log = FakeLog.new(),
@@ -17,6 +21,25 @@ test "q quits, and the terminal is put back" {
   Stdin.after(2s, "q")
   expect main() == 0 and Terminal.mode is :normal
   expect Stdout.out.contains("quit")
+}
+
+test "a whole race is played in real time, and its results are shown" {
+  run_as_written()
+  Stdin.after(10ms, "\r")
+
+  // Type the rival's taps, each halfway through the tick before it's due.
+  var rehearsal = Race.new(Crossing.ripples.course())
+  while rehearsal.outcome() is none {
+    if rival.tap(rehearsal) is some(contact) {
+      Stdin.after(rehearsal.time() + tick_time * 3 / 2, "{keys.letter(contact)}")
+    }
+
+    rehearsal.tick(rival.tap(rehearsal))
+  }
+
+  Stdin.after(rehearsal.time() + 3s, "q")
+  expect main() == 0
+  expect Stdout.out.contains("A dead heat.")
 }
 
 test "Ctrl-C isn't a success" {

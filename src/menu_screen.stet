@@ -20,7 +20,7 @@ pub fn draw(edit frame: Frame, game: App) {
   for line, rule in rules { frame.put_row(1, rules_top + line, [plain(rule)]) }
   lettering.put_keys(edit frame, [("↑ ↓", "choose"), ("enter", "race"), ("q", "quit")])
 
-  // This comes last, so that it's whole even if the terminal is too short for the scene.
+  // This comes last, so that it's whole even if the terminal is too short for the rest.
   frame.put_row(1, 0, [bold("S I D E W I N D E R   C R O S S I N G", palette.sand)])
   for place, crossing in Crossing.all { frame.put_row(1, list_top + place, entry(game, crossing)) }
 }

@@ -22,6 +22,13 @@ pub fn Rgb.toward(self, other: Rgb, percent: Int) -> Rgb {
   }
 }
 
+fn Rgb.is_near(self, other: Rgb) -> Bool {
+  (Int(@red) - other.red).abs()
+      + (Int(@green) - other.green).abs()
+      + (Int(@blue) - other.blue).abs()
+    < 30
+}
+
 fn mix(from: Int, to: Int, percent: Int) -> u8 { u8(from + (to - from) * percent / 100) }
 
 // Ink is drawn as a block and paper as a background, so the ink still shows without color.
@@ -66,11 +73,14 @@ pub fn Picture.draw(self, edit frame: Frame, top: Int) {
 }
 
 fn cell(upper: Pixel, lower: Pixel) -> (Str, Style) {
-  if upper.is_ink and upper == lower { return ("█", upper.color.on(upper.color)) }
+  blend = upper.color.toward(lower.color, 50)
+  if upper.is_ink and lower.is_ink and upper.color.is_near(lower.color) {
+    return ("█", blend.on(blend))
+  }
+
   if upper.is_ink { return ("▀", upper.color.on(lower.color)) }
   if lower.is_ink { return ("▄", lower.color.on(upper.color)) }
-  paper = upper.color.toward(lower.color, 50)
-  (" ", paper.on(paper))
+  (" ", blend.on(blend))
 }
 
 // Returns the glyph for a cell that's filled from below to this many eighths.

@@ -6,7 +6,9 @@ import ./trail { Quality }
 pub const black = rgb(0, 0, 0)
 pub const white = rgb(255, 255, 255)
 
-pub const sand = rgb(232, 192, 124)
+// A terminal with 256 colors rounds each part to a step of 40. So sand keeps its red more than 40
+// above its green, or some slopes would turn olive.
+pub const sand = rgb(234, 188, 118)
 
 // For text and gauges, which stand on `panel`.
 pub const panel = rgb(30, 24, 28)
@@ -22,7 +24,7 @@ pub fn ground(place: Ground) -> Rgb {
   base = match place.surface {
     :shade => rgb(128, 140, 168)
     :sand => sand
-    :scorching => rgb(206, 112, 66)
+    :scorching => rgb(212, 118, 42)
   }
 
   if place.slope > 0 {

@@ -88,6 +88,15 @@ pub fn Race.tick(edit self, tap: Contact?) {
     }
   }
 
+  // It slides exactly when a planted segment was put on a slope that demands more than the grip.
+  claim if is_on {
+    (@snake.footing.slide() != 0) == any segment in @snake.segments {
+      segment.is_planted
+        and @course.ground_under(segment.position - @snake.footing.slide()).slope.abs()
+          > @snake.segments.count(other => other.is_planted)
+    }
+  }
+
   if @outcome() is not none or (@ticks == 0 and tap is none) { return }
   if tap is not none {
     @last_timing = @timing()

@@ -32,7 +32,7 @@ pub fn draw(edit frame: Frame, game: App) {
   ])
 
   if notice(game) is some(message) {
-    lettering.put_centered(edit frame, sky_top, [bold("  {message}  ", palette.caution)])
+    lettering.put_centered(edit frame, sky_top, bold("  {message}  ", palette.caution))
   }
 }
 

@@ -5,12 +5,16 @@ import ./gauges
 import ./race { Race }
 import ./skyline { Horizon, Marker }
 
-// Fills the rows from `top` up to `end`. The sky takes whatever rows are spare.
-pub fn draw(edit frame: Frame, top: Int, end: Int, shown: Race, markers: [Marker]) {
-  field_top = end - 1 - field.rows
+// Fills the rows from `top` up to `end`. The sky takes whatever rows are spare, and if there are
+// too few, the snake's tail is cut off and not its head.
+pub fn draw(edit frame: Frame, top: Size, end: Int, shown: Race, markers: [Marker]) {
+  if end <= top { return }
+  var desert = Frame.new((frame.columns, end - top))
+  sky_rows = max(desert.rows - 1 - field.rows, 0)
   left = field.left_edge(shown.snake, frame.columns)
-  horizon = Horizon { top, rows: max(field_top - top, 0), left, focus: shown.snake.middle_column() }
-  horizon.draw(edit frame, shown.course, markers)
-  field.draw(edit frame, field_top, shown)
-  gauges.draw_hints(edit frame, end - 1, shown.course, left)
+  horizon = Horizon { top: 0, rows: sky_rows, left, focus: shown.snake.middle_column() }
+  horizon.draw(edit desert, shown.course, markers)
+  field.draw(edit desert, sky_rows, shown)
+  gauges.draw_hints(edit desert, desert.rows - 1, shown.course, left)
+  frame.put_frame(0, top, desert)
 }

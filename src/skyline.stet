@@ -1,5 +1,5 @@
 // The dunes from the side: those around the snake, and the whole course at a glance.
-import extra/tui { Frame }
+import extra/tui { Frame, Style }
 import ./course { Course }
 import ./paint { Rgb, rgb, rising_block }
 import ./palette
@@ -25,31 +25,42 @@ pub fn Span.column(self, x: Int, width: Size) -> Int {
 // the ground at `focus` is kept at the same height as the snake climbs.
 pub data Horizon { top: Int, rows: Size, left: Int, focus: Int }
 
+const leaves = rgb(46, 120, 70)
+const bush_outline: [Str; 7] = ["▆", "█", "▇", "▅", "▇", "█", "▄"]
+
 pub fn Horizon.draw(self, edit frame: Frame, ground: Course, markers: [Marker]) {
   for x in 0..frame.columns {
     column = @left + x
     place = ground.ground(column)
-    level = @rows * 3 + (ground.height(column) - ground.height(@focus)).floor_div(height_per_eighth)
+    dune = palette.ground(place).toward(rgb(80, 30, 10), 18)
+    rise = ground.height(column) - ground.height(@focus)
+    level = min(@rows * 3, 32) + rise.floor_div(height_per_eighth)
+    first_clear_row = level.ceil_div(8)
     marker = markers.last_where(marker => marker.column == column)
+    has_bush = place.surface is :shade and marker is none
     for up in 0..@rows {
-      sky = rgb(200, 226, 236).toward(rgb(72, 146, 216), up * 100 / @rows)
-      dune = palette.ground(place).toward(palette.black, 18)
-      (glyph, color): (Text, Rgb) = if up != level.ceil_div(8) {
-        (rising_block(level - up * 8), dune)
+      sky = @sky(x - frame.columns * 5 / 6, up)
+      (glyph, style): (Text, Style) = if up != first_clear_row {
+        // A bush grows straight out of the dune, with no sky beneath it.
+        backdrop = if has_bush and up < first_clear_row { leaves } else { sky }
+        (rising_block(level - up * 8), dune.on(backdrop))
       } else if marker is some(found) {
-        ("{found.glyph}", palette.panel)
-      } else if place.surface is :shade {
-        (["▆", "█", "▇", "▅", "▇", "█", "▄"][column.floor_mod(7)], rgb(58, 112, 70))
+        ("{found.glyph}", palette.panel.on(sky))
       } else {
-        (" ", dune)
+        (if has_bush { bush_outline[column.floor_mod(7)] } else { " " }, leaves.on(sky))
       }
 
-      // A bush grows straight out of the dune, with no sky beneath it.
-      is_under_bush = place.surface is :shade and marker is none and up < level.ceil_div(8)
-      backdrop = if is_under_bush { rgb(58, 112, 70) } else { sky }
-      frame.put(x, @top + @rows - 1 - up, glyph, color.on(backdrop))
+      frame.put(x, @top + @rows - 1 - up, glyph, style)
     }
   }
+}
+
+// The sky pales toward the ground, and glares around the sun.
+fn Horizon.sky(self, columns_from_sun: Int, up: Int) -> Rgb {
+  blue = rgb(190, 220, 240).toward(rgb(72, 146, 216), up * 100 / @rows)
+  rows_from_sun = up - @rows * 4 / 5
+  distance = (columns_from_sun.pow(2) + (2 * rows_from_sun).pow(2)).isqrt()
+  blue.toward(rgb(255, 252, 226), if distance <= 3 { 100 } else { max(70 - 7 * distance, 0) })
 }
 
 // Draws the span across the whole width, with its highest crest at the top of the rows.

@@ -146,13 +146,16 @@ test "q quits from every screen" {
 }
 
 test "every screen can be drawn at any size" {
-  var game = Game((each(0, 1, 7, 80, 300), each(0, 1, 9, 24, 90)))
+  size = (each(0, 1, 7, 80, 300), each(0, 1, 9, 24, 90))
+  var game = Game(size)
   game.press("k")
   game.wait(3)
   game.finish()
   _ = game.render()
   game.press(escape)
   game.wait(3)
+  frame = game.render()
+  expect (frame.columns, frame.rows) == size
 }
 
 type Input = short | medium | long | pause | restart | enter | back | down | wait(Pause)
@@ -178,4 +181,12 @@ test "no keys take a best time away, or break a screen" (inputs: List<Input>) {
 
   game.press(escape)
   expect game.state.best(:ripples) is some(best) and best.time() <= time
+}
+
+test "a short terminal still shows the head and the gauges" {
+  var game = Game((80, 12))
+  game.press("l")
+  game.wait(1)
+  lines = game.render().text().lines().map(line => "{line.trim()}")
+  expect lines[2] == "▀▄▄▀" and lines[9].starts_with("beat")
 }

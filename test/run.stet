@@ -1,6 +1,4 @@
 // Types into the built program, PROGRAM, on a terminal of its own, and checks what it draws.
-//
-// Keep this to starting, a key or two and quitting. Test whole screens with a ui.Session.
 import exec
 import net
 import settings
@@ -33,6 +31,12 @@ fn main() {
   wait_for(terminal, edit screen, "set off")
   terminal.add("k".bytes)
   wait_for(terminal, edit screen, "grip ▓▓▓▓▓▓▓▓▓▓··")
+
+  // A second stride puts the tail on the sand. Lying there ends the race, however slow the machine.
+  wait_for(terminal, edit screen, "▒▒▒▒▒▒······██")
+  terminal.add("j".bytes)
+  wait_for(terminal, edit screen, "lying on hot sand")
+  wait_for(terminal, edit screen, "This run   scorched")
   terminal.add("q".bytes)
 
   // Read to the end, since it can't end while the terminal's buffer is full.
