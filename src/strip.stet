@@ -19,13 +19,19 @@ pub fn span_of(races: [Race]) -> Span {
     every spot, _ in shown.trail.marks { result.first <= spot.column < result.end }
   }
 
-  var first = -1, end = 1
-  for shown in races {
-    end = max(end, shown.course.length() + 1)
-    for spot, _ in shown.trail.marks {
-      first = min(first, spot.column)
-      end = max(end, spot.column + 1)
-    }
+  var span = Span { first: -1, end: 1 }
+  for shown in races { span = widened(span, shown) }
+  span
+}
+
+fn widened(span: Span, shown: Race) -> Span {
+  claim result.first <= span.first and result.end >= span.end
+  claim every spot, _ in shown.trail.marks { result.first <= spot.column < result.end }
+
+  var first = span.first, end = max(span.end, shown.course.length() + 1)
+  for spot, _ in shown.trail.marks {
+    first = min(first, spot.column)
+    end = max(end, spot.column + 1)
   }
 
   Span { first, end }
