@@ -10,8 +10,15 @@ pub const tick_time = 70ms
 
 pub type Outcome = arrived | scorched
 
-// How the taps were timed, and how many ticks were spent slipping.
-pub data Tally { early: Size = 0, on_beat: Size = 0, late: Size = 0, slips: Size = 0 }
+pub data Tally {
+  // How the taps were timed.
+  early: Size = 0,
+  on_beat: Size = 0,
+  late: Size = 0,
+  // How many ticks were spent slipping, and how many of those lost ground.
+  slips: Size = 0,
+  backslides: Size = 0,
+}
 
 // The share of taps that were on the beat, in percent. It's none before there's one to judge.
 pub fn Tally.rhythm(self) -> Int? {
@@ -107,5 +114,6 @@ pub fn Race.tick(edit self, tap: Contact?) {
   is_slipping = @snake.footing.is_slipping()
   @trail.press(@snake.segments, is_slipping)
   if is_slipping { @tally.slips += 1 }
+  if @snake.footing.slide() < 0 { @tally.backslides += 1 }
   @ticks += 1
 }

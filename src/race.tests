@@ -75,7 +75,7 @@ test "whatever the taps, the snake slides only when it lacks grip" (
     for tick in 0..stride.contact.ticks + stride.swing {
       if race.outcome() is not none { return }
       before = race.snake.segments
-      slips = race.tally.slips
+      Tally { slips, backslides, .. } = race.tally
       race.tick(if tick == 0 { stride.contact } else { none })
       after = race.snake.segments
 
@@ -90,6 +90,7 @@ test "whatever the taps, the snake slides only when it lacks grip" (
       expect after.size == 24 and planted.size > 0
       expect (slide != 0) == lacks_grip
       expect race.tally.slips == slips + if lacks_grip { 1 } else { 0 }
+      expect race.tally.backslides == backslides + if slide < 0 { 1 } else { 0 }
     }
   }
 }

@@ -106,7 +106,7 @@ fn advice_for(tally: Tally) -> Str {
     return "You're dragging. Tap as the head slows, before it stops."
   }
 
-  if tick_time * tally.slips > 2s {
+  if tick_time * tally.backslides > 1500ms {
     return "Grip takes two strides to build, so change to k or l before a climb."
   }
 
@@ -115,5 +115,5 @@ fn advice_for(tally: Tally) -> Str {
 
 expect advice_for(Tally { early: 9, on_beat: 20, late: 2 }).contains("rushing")
 expect advice_for(Tally { early: 2, on_beat: 20, late: 9 }).contains("dragging")
-expect advice_for(Tally { on_beat: 20, slips: 40 }).contains("before a climb")
-expect advice_for(Tally { on_beat: 20, late: 1, slips: 4 }).contains("clean")
+expect advice_for(Tally { on_beat: 20, slips: 40, backslides: 40 }).contains("before a climb")
+expect advice_for(Tally { on_beat: 20, late: 1, slips: 40, backslides: 4 }).contains("clean")

@@ -134,7 +134,7 @@ pub fn Snake.step(edit self, course: Course, tap: Contact?) {
   front = Segment {
     position: @segments[0].position + head.speed(flow),
     is_planted: head.is_down(),
-    is_off_beat: @is_off_beat_with(head, tap),
+    is_off_beat: @is_off_beat_with(head, tap, course),
     heat: @segments[0].heat,
   }
 
@@ -150,13 +150,17 @@ fn Snake.flow_with(self, next: Head, tap: Contact?) -> Flow {
   if tap is none { @flow } else { flow_after(@flow, @head.timing()) }
 }
 
-// Lying down misses the beat. The tap that ends a rest has no beat to miss.
-fn Snake.is_off_beat_with(self, next: Head, tap: Contact?) -> Bool {
+// Lying down in the sun misses the beat. The tap that ends a rest has no beat to miss.
+fn Snake.is_off_beat_with(self, next: Head, tap: Contact?, course: Course) -> Bool {
   if tap is not none {
     return @head is not :resting and @head.timing() is not :on_beat
   }
 
-  @segments[0].is_off_beat or (next is :resting and @head is not :resting)
+  if next is :resting {
+    return course.ground_under(@segments[0].position).surface is not :shade
+  }
+
+  @segments[0].is_off_beat
 }
 
 // Returns the segment after it has slid, and then warmed or cooled where it ends up.

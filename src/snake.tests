@@ -117,3 +117,8 @@ test "heat stays in the segment that gained it" {
   expect snake.segments.map(segment => segment.heat)
     == before.segments.map(segment => max(segment.heat - 12, 0))
 }
+
+test "lying down misses the beat in the sun, but not in the shade" {
+  expect run(Course.new([sand(2000)]), :short, 30)[280].segments[0].is_off_beat
+  expect not run(flat, :short, 30)[280].segments[0].is_off_beat
+}

@@ -11,6 +11,9 @@ const dot_bits: [[u8; 2]; 4] = [[0x01, 0x08], [0x02, 0x10], [0x04, 0x20], [0x40,
 
 const blank_braille: u32 = 0x2800
 
+// How many columns of the far shade are shown, even if no trail reaches into it.
+const far_shade_shown = 16
+
 data Cell { dots: u8 = 0, quality: Quality = :clean }
 
 // Returns a span that holds every mark of these races, and their courses from shade to shade.
@@ -28,7 +31,7 @@ fn widened(span: Span, shown: Race) -> Span {
   claim result.first <= span.first and result.end >= span.end
   claim every spot, _ in shown.trail.marks { result.first <= spot.column < result.end }
 
-  var first = span.first, end = max(span.end, shown.course.length() + 1)
+  var first = span.first, end = max(span.end, shown.course.length() + far_shade_shown)
   for spot, _ in shown.trail.marks {
     first = min(first, spot.column)
     end = max(end, spot.column + 1)

@@ -43,5 +43,5 @@ test "a shrunken trail reaches from edge to edge, and leaves out no mark" {
 }
 
 test "the span reaches the far shade even if the trail doesn't" {
-  expect span_of([Race.new(Course.new([sand(60)]))]) == Span { first: -1, end: 61 }
+  expect span_of([Race.new(Course.new([sand(60)]))]) == Span { first: -1, end: 76 }
 }
