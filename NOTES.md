@@ -17,3 +17,18 @@
 5. My tap plants the head, and the patch passes down to the tail without changing.
 6. A race ends only when I reach the far shade or get too hot, and then I see my whole trail.
 7. Every course can be crossed, and its rival can be beaten.
+
+## Other rules that a player would notice
+- A tick is 70 ms, and a tap takes effect at the next one. If there are two, the later one counts.
+- The clock starts at the first tap. A tap also ends a pause.
+- The beat is the fifth to seventh tick of a swing. The head lies down after the fourteenth.
+- A tap while the head is down is early, and keeps it down for that key's length from then.
+- A tap on the beat adds one to the flow, up to four, and a miss takes two away. Lying down or
+  sliding backward loses all of it.
+- A rest in the shade isn't a missed beat, but one in the sun is.
+- A planted segment heats faster while the snake slides, and on rusty sand.
+- The greater the lack of grip, the faster the slide.
+- The rival plays by the same rules, on sand of its own, and runs the same race every time.
+- Only a faster arrival replaces a best time. Bests last until the program ends, and nothing is saved.
+- In the list of courses, `j` and `k` move as the arrows do, and Space starts as Enter does.
+- A terminal that's too short loses the sky first, and then the snake's tail.
