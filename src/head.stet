@@ -69,3 +69,30 @@ pub fn Head.speed(self, flow: Flow) -> Int {
 pub fn flow_after(flow: Flow, timing: Timing) -> Flow {
   if timing is :on_beat { min(flow + 1, max_flow) } else { max(flow - 2, 0) }
 }
+
+// The head after a tap, and then `ticks` more ticks with none.
+spec fn after_tap(head: Head, contact: Contact, ticks: Int) -> Head {
+  if ticks <= 0 { head.next(contact) } else { after_tap(head, contact, ticks - 1).next(none) }
+}
+
+// Whatever the head was doing, a tap starts the same stride. The numbers are those that the player
+// is told, and are written out so that they don't follow a slip in the constants above.
+pub proof fn a_tap_starts_a_stride(head: Head, contact: Contact, ticks: Size) {
+  spec length = match contact {
+    :short => 2
+    :medium => 4
+    :long => 7
+  }
+
+  spec swing = ticks + 1 - length
+  claim match after_tap(head, contact, ticks) {
+    :planted(ticks_left) => ticks_left == -swing
+    :swinging(so_far) => so_far == swing and swing <= 14
+    :resting => swing > 14
+  }
+
+  claim after_tap(head, contact, ticks).timing()
+    == if swing < 5 { :early } else if swing <= 7 { :on_beat } else { :late }
+
+  if ticks > 0 { a_tap_starts_a_stride(head, contact, ticks - 1) }
+}

@@ -82,6 +82,10 @@ pub fn Race.tick(edit self, tap: Contact?) {
   claim if is_on { @ticks == old @ticks + 1 } else { identical(self, old self) }
   claim if is_on and tap is not none { @snake.segments[0].is_planted }
 
+  // The snake takes one step, with this tap, so all that's proved of a step holds in a race.
+  claim if is_on { @snake == (old @snake).stepped(@course, tap) }
+  claim identical(@course, old @course)
+
   // Only segments that touch the ground gain heat or leave tracks, and all of those leave one.
   claim every i in 0..segment_count {
     @snake.segments[i].is_planted or @snake.segments[i].heat <= (old @snake).segments[i].heat

@@ -71,6 +71,10 @@ pub type Snake {
   // Some of the snake is always on the ground.
   claim @segments[if @head is :swinging(ticks) { ticks } else { 0 }].is_planted
   claim @segments[0].is_planted == @head.is_down()
+  // A swing has lifted one segment for each of its ticks.
+  claim if @head is :swinging(ticks) {
+    every i in 0..ticks { not @segments[i].is_planted }
+  }
   // Each patch lies along its slanted track.
   claim every i in 1..segment_count {
     if @segments[i - 1].is_planted and @segments[i].is_planted {
@@ -99,6 +103,14 @@ pub fn Snake.step(edit self, course: Course, tap: Contact?) {
   // A tap plants the head, and each patch passes one segment down the body.
   claim if tap is not none { @segments[0].is_planted }
   claim every i in 1..segment_count { @segments[i].is_planted == (old @segments)[i - 1].is_planted }
+
+  // With no tap, the head comes down only after 14 ticks in the air, and then it stays down.
+  claim @head == (old @head).next(tap)
+  claim if tap is none and not (old @segments)[0].is_planted {
+    @segments[0].is_planted == every i in 0..14 { not (old @segments)[i].is_planted }
+  }
+
+  claim if tap is none and old @head is :resting { @segments[0].is_planted }
 
   // What's planted moves only by sliding.
   claim every i in 0..segment_count {
@@ -143,6 +155,13 @@ pub fn Snake.step(edit self, course: Course, tap: Contact?) {
   slide = footing.slide()
   segments = placed.map(segment => segment.settled(course, slide))
   self = Snake { segments, head, flow: if slide < 0 { 0 } else { flow }, footing }
+}
+
+// The snake one tick later, for claims about the code that calls `step`.
+pub spec fn Snake.stepped(self, course: Course, tap: Contact?) -> Snake {
+  var next = self
+  next.step(course, tap)
+  next
 }
 
 fn Snake.flow_with(self, next: Head, tap: Contact?) -> Flow {
