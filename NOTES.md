@@ -5,7 +5,8 @@
   so there's a key for each of three lengths.
 - **What if the player stops tapping?** A snake can't hover, so after about a second its head drops
   and it lies down until the next tap. That's the only contact that a tap doesn't start.
-- **Which slope counts when the planted segments are on different ones?** The steepest.
+- **Which slope counts when the planted segments are on different ones?** The steepest. If a
+  climb and a descent are equally steep, it's the one under the segment that's nearest the head.
 - **Can it slip on the way down a dune?** Yes, by the same rule, and it then slides forward.
 
 ## Rules that must always hold
@@ -27,7 +28,7 @@
   sliding backward loses all of it.
 - A rest in the shade isn't a missed beat, but one in the sun is.
 - A planted segment heats faster while the snake slides, and on rusty sand.
-- The greater the lack of grip, the faster the slide.
+- The greater the lack of grip, the faster the slide, up to a column a tick at a lack of four.
 - The rival plays by the same rules, on sand of its own, and runs the same race every time.
 - Only a faster arrival replaces a best time. Bests last until the program ends, and nothing is saved.
 - In the list of courses, `j` and `k` move as the arrows do, and Space starts as Enter does.

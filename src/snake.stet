@@ -23,7 +23,8 @@ pub data Segment {
   heat: Heat = 0,
 }
 
-// Each planted segment gives one unit of grip, and `slope` is the steepest beneath any of them.
+// Each planted segment gives one unit of grip, and `slope` is the steepest beneath any of them. If
+// a climb and a descent are equally steep, it's the one that's nearest the head.
 pub data Footing { grip: Size, slope: Slope }
 
 pub fn Footing.demand(self) -> Size { @slope.abs() }
@@ -38,6 +39,20 @@ pub fn Footing.slide(self) -> Int {
   if @slope > 0 { -speed } else { speed }
 }
 
+// The slope that a segment had to hold, before it slid by `slide`. A lifted one holds nothing.
+spec fn slope_held(segment: Segment, course: Course, slide: Int) -> Int {
+  if segment.is_planted { course.ground_under(segment.position - slide).slope } else { 0 }
+}
+
+// Whether this segment held the steepest slope, and none nearer the head held one as steep.
+spec fn is_first_steepest(segments: [Segment], at: Int, course: Course, slide: Int) -> Bool {
+  0 <= at < segments.size and every i in 0..segments.size {
+    steepness = slope_held(segments[i], course, slide).abs()
+    steepest = slope_held(segments[at], course, slide).abs()
+    if i < at { steepness < steepest } else { steepness <= steepest }
+  }
+}
+
 fn footing_of(segments: [Segment], course: Course) -> Footing {
   claim result.grip == segments.count(segment => segment.is_planted)
   claim every segment in segments {
@@ -50,6 +65,12 @@ fn footing_of(segments: [Segment], course: Course) -> Footing {
     segment.is_planted and course.ground_under(segment.position).slope == result.slope
   }
 
+  claim every at in 0..segments.size {
+    if is_first_steepest(segments, at, course, 0) {
+      result.slope == slope_held(segments[at], course, 0)
+    }
+  }
+
   var slope: Slope = 0
   for segment in segments {
     beneath = course.ground_under(segment.position).slope
@@ -57,6 +78,14 @@ fn footing_of(segments: [Segment], course: Course) -> Footing {
   }
 
   Footing { grip: segments.count(segment => segment.is_planted), slope }
+}
+
+// The greater the lack of grip, the faster the slide, until it reaches a column a tick.
+pub proof fn less_grip_slides_faster(a: Footing, b: Footing) {
+  require a.is_slipping(), a.slope.abs() - a.grip > b.slope.abs() - b.grip
+
+  claim a.slide().abs() > b.slide().abs() or a.slide().abs() == steps_per_column
+  claim b.slide().abs() <= a.slide().abs() <= steps_per_column
 }
 
 pub type Snake {
@@ -130,6 +159,16 @@ pub fn Snake.step(edit self, course: Course, tap: Contact?) {
   claim @footing.slide() == 0 or any segment in @segments {
     segment.is_planted
       and course.ground_under(segment.position - @footing.slide()).slope * @footing.slide() < 0
+  }
+
+  // Over a crest or a trough too, it's the steepest slope that it has to hold, and slides down.
+  claim every at in 0..segment_count {
+    if is_first_steepest(@segments, at, course, @footing.slide()) {
+      slope = slope_held(@segments[at], course, @footing.slide())
+      @footing.slope == slope
+        and (@footing.slide() < 0) == (slope > @footing.grip)
+        and (@footing.slide() > 0) == (-slope > @footing.grip)
+    }
   }
 
   // A segment warms if it touches the ground in the sun, and otherwise cools.

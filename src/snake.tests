@@ -122,3 +122,28 @@ test "lying down misses the beat in the sun, but not in the shade" {
   expect run(Course.new([sand(2000)]), :short, 30)[280].segments[0].is_off_beat
   expect not run(flat, :short, 30)[280].segments[0].is_off_beat
 }
+
+test "a slide speeds up with each unit of grip that's lacking, to a column a tick" {
+  direction = each(1, -1)
+  expect [9, 8, 7, 6, 5, 4, 1].map(grip => Footing { grip, slope: -8 * direction }.slide())
+    == [0, 0, 5, 7, 9, 10, 10].map(speed => speed * direction)
+}
+
+test "over a crest or a trough, the steeper side counts, or in a tie the one nearer the head" {
+  (first, second, is_forward) = each(
+    (9, -8, false),
+    (8, -9, true),
+    (-9, 8, true),
+    (-8, 9, false),
+    (8, -8, false),
+    (-8, 8, true),
+  )
+
+  ridge = Course.new([sand(1, first), sand(1, second)])
+  body = [Segment { position: 5 }, Segment { position: 5 + slant }]
+  expect footing_of(body, ridge).slide().sign() == if is_forward { 1 } else { -1 }
+
+  // It's the order along the body that breaks a tie, and not the order along the course.
+  is_tie = first == -second
+  expect (footing_of(body.reversed(), ridge).slide() > 0) == (is_forward != is_tie)
+}
