@@ -180,6 +180,25 @@ pub fn Snake.step(edit self, course: Course, tap: Contact?) {
     }
   }
 
+  // How much depends on the ground where it ends up, and on a slide in either direction.
+  claim every i, segment in @segments {
+    surface = course.ground_under(segment.position).surface
+    segment.heat
+      == heat_after((old @segments)[i].heat, surface, segment.is_planted, @footing.slide() != 0)
+  }
+
+  // Only a tap, lying down or sliding backward changes the flow. Sliding forward doesn't.
+  claim @flow
+    == if @head is :resting or @footing.slide() < 0 {
+      0
+    } else if tap is none {
+      old @flow
+    } else if (old @head).timing() is :on_beat {
+      min(old @flow + 1, 4)
+    } else {
+      max(old @flow - 2, 0)
+    }
+
   head = @head.next(tap)
   flow = @flow_with(head, tap)
   front = Segment {

@@ -147,3 +147,16 @@ test "over a crest or a trough, the steeper side counts, or in a tie the one nea
   is_tie = first == -second
   expect (footing_of(body.reversed(), ridge).slide() > 0) == (is_forward != is_tie)
 }
+
+test "sliding forward keeps the flow" {
+  history = run(Course.new([sand(100), sand(100, -10)]), :short, 6)
+  slides = history.filter(snake => snake.footing.slide() > 0)
+  expect slides.size > 20 and slides.all(snake => snake.flow == 4)
+}
+
+test "a planted segment heats faster while the snake slides, in either direction" {
+  (slope, gain) = each((0, 10), (10, 16), (-10, 16))
+  history = run(Course.new([sand(60), sand(2000, slope)]), :short, 6)
+  (before, after) = (history[79].segments[0], history[80].segments[0])
+  expect after.is_planted and after.heat - before.heat == gain
+}
