@@ -4,7 +4,7 @@ import ./course { Course, column_at }
 import ./head { Contact, Timing }
 import ./heat { max_heat }
 import ./snake { Snake, segment_count }
-import ./trail { Spot, Trail, touches }
+import ./trail { Spot, Trail, shows_touch, touches }
 
 pub const tick_time = 70ms
 
@@ -96,6 +96,18 @@ pub fn Race.tick(edit self, tap: Contact?) {
       @trail.marks.has(spot)
     } else {
       @trail.marks.get(spot) == (old @trail).marks.get(spot)
+    }
+  }
+
+  // A slide in either direction leaves a skid, and a patch that missed the beat shows that.
+  claim every spot: Spot {
+    if is_on and touches(@snake.segments, spot) {
+      shows_touch(
+        @trail.marks.get(spot),
+        (old @trail).marks.get(spot),
+        is_off_beat: @snake.segments[spot.lane].is_off_beat,
+        is_sliding: @snake.footing.slide() != 0,
+      )
     }
   }
 

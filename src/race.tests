@@ -1,5 +1,6 @@
 import ./course { Slope, sand, scorching, shade }
 import ./snake { slant }
+import ./trail { Quality }
 
 // Taps, and then waits until the head has swung for `swing` ticks.
 fn Race.stride(edit self, contact: Contact, swing: Int) {
@@ -59,6 +60,22 @@ test "a snake is lying in the sun even if only its tail is" {
   race.stride(:short, 6)
   race.stride(:short, 50)
   expect race.is_head_in_shade() and race.is_lying_in_sun()
+}
+
+test "a race's trail shows its missed beats and its slides" {
+  (swing, slope, worst) = each(
+    (6, 0, Quality.clean),
+    (3, 0, Quality.off_beat),
+    (9, 0, Quality.off_beat),
+    (6, 10, Quality.skid),
+    (6, -10, Quality.skid),
+  )
+
+  var race = Race.new(Course.new([sand(500, slope)]))
+  for _ in 0..10 { race.stride(:short, swing) }
+  qualities =
+    Quality.all.filter(quality => race.trail.marks.any((_, mark) => mark.quality == quality))
+  expect qualities == if worst is :clean { [Quality.clean] } else { [:clean, worst] }
 }
 
 data Stride { contact: Contact, swing: Pause }

@@ -133,6 +133,23 @@ pub fn Snake.step(edit self, course: Course, tap: Contact?) {
   claim if tap is not none { @segments[0].is_planted }
   claim every i in 1..segment_count { @segments[i].is_planted == (old @segments)[i - 1].is_planted }
 
+  // It keeps to its slanted track, and remembers whether it missed the beat.
+  claim every i in 1..segment_count {
+    @segments[i].position == (old @segments)[i - 1].position + slant + @footing.slide()
+      and @segments[i].is_off_beat == (old @segments)[i - 1].is_off_beat
+  }
+
+  // A patch misses the beat if its tap was early or late, or if it's a rest in the sun. The tap
+  // that ends a rest has no beat to miss.
+  claim @segments[0].is_off_beat
+    == if tap is not none {
+      old @head is not :resting and (old @head).timing() is not :on_beat
+    } else if @head is :resting {
+      course.ground_under((old @segments)[0].position).surface is not :shade
+    } else {
+      (old @segments)[0].is_off_beat
+    }
+
   // With no tap, the head comes down only after 14 ticks in the air, and then it stays down.
   claim @head == (old @head).next(tap)
   claim if tap is none and not (old @segments)[0].is_planted {

@@ -29,6 +29,16 @@ pub spec fn touches(segments: [Segment], spot: Spot) -> Bool {
     and column_at(segments[spot.lane].position) == spot.column
 }
 
+// Whether `now` is what one tick's touch makes of `earlier`. It's deeper, and shows the worst that
+// has happened there.
+pub spec fn shows_touch(now: Mark?, earlier: Mark?, is_off_beat: Bool, is_sliding: Bool) -> Bool {
+  mark = now else return false
+  before = earlier?.quality else :clean
+  mark.depth == min((earlier?.depth else 0) + 1, max_depth)
+    and (mark.quality is :skid) == (is_sliding or before is :skid)
+    and (mark.quality is :clean) == (not is_sliding and not is_off_beat and before is :clean)
+}
+
 // Marks the ground for one tick.
 pub fn Trail.press(edit self, segments: [Segment], is_sliding: Bool) {
   // There's a mark wherever a segment touches the ground, and nothing changes anywhere else.
@@ -37,6 +47,13 @@ pub fn Trail.press(edit self, segments: [Segment], is_sliding: Bool) {
       @marks.has(spot)
     } else {
       @marks.get(spot) == (old @marks).get(spot)
+    }
+  }
+
+  claim every spot: Spot {
+    if touches(segments, spot) {
+      is_off_beat = segments[spot.lane].is_off_beat
+      shows_touch(@marks.get(spot), (old @marks).get(spot), is_off_beat, is_sliding)
     }
   }
 
