@@ -21,6 +21,9 @@ pub type App {
   // results can be set beside the best before it.
   bests: Map<Crossing, Frozen<Race>> = Map(),
 }
+  // The player's race gives way to its ending and its results exactly when it's over.
+  claim @stage is :choosing or (@stage is :ending(_) | :results) == (@race.outcome() is not none)
+  claim if @stage is :ending(ticks_left) { ticks_left <= ending_ticks }
 
 pub fn App.new(crossing: Crossing) -> App {
   App {
@@ -52,17 +55,36 @@ pub fn App.start(edit self, crossing: Crossing) {
 }
 
 pub fn App.toggle_pause(edit self) {
+  claim identical(self, App { ..old self, stage: @stage })
+
   if @stage is :racing { @stage = :paused } else if @stage is :paused { @stage = :racing }
 }
 
 // A tap also ends a pause, so that the player can come back in on the beat.
 pub fn App.tap(edit self, contact: Contact) {
+  // It takes the place of any tap that's still waiting.
+  claim if old @stage is :racing | :paused {
+    identical(self, App { ..old self, tapped: contact, stage: :racing })
+  } else {
+    identical(self, old self)
+  }
+
   if @stage is not :racing | :paused { return }
   @tapped = contact
   @stage = :racing
 }
 
 pub fn App.tick(edit self) {
+  // A waiting tap is used once, in the next tick of the race. A race that's over leads to its
+  // results, and they stay.
+  claim match old @stage {
+    :choosing => @stage is :choosing
+    :racing => identical(@race, (old @race).ticked(old @tapped)) and @tapped is none
+    :ending(ticks_left) =>
+      identical(@race, old @race) and (@stage is :results or @stage == :ending(ticks_left - 1))
+    :paused | :results => identical(self, old self)
+  }
+
   match @stage {
     :choosing if @race.outcome() is none => @race.tick(rival.tap(@race))
     :choosing => @race = Race.new(@crossing.course())

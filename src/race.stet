@@ -133,3 +133,10 @@ pub fn Race.tick(edit self, tap: Contact?) {
   if @snake.footing.slide() < 0 { @tally.backslides += 1 }
   @ticks += 1
 }
+
+// The race one tick later, for claims about the code that calls `tick`.
+pub spec fn Race.ticked(self, tap: Contact?) -> Race {
+  var next = self
+  next.tick(tap)
+  next
+}

@@ -51,6 +51,15 @@ test "each key plants a patch of its own length at the next tick" {
   expect game.state.race.snake.head == :swinging(1)
 }
 
+test "of two taps in one tick, only the later one counts" {
+  (keys, length) = each(("jl", 7), ("lj", 2), ("jlk", 4))
+  var game = Game()
+  game.press(keys)
+  game.wait(length)
+  expect game.state.race.snake.head == :planted(0)
+  expect game.state.race.tally.rhythm() is none
+}
+
 test "p stops the clock, until p or a tap" {
   var game = Game()
   game.press("k")
