@@ -24,6 +24,11 @@ pub type App {
   // The player's race gives way to its ending and its results exactly when it's over.
   claim @stage is :choosing or (@stage is :ending(_) | :results) == (@race.outcome() is not none)
   claim if @stage is :ending(ticks_left) { ticks_left <= ending_ticks }
+  // The races that the results compare are all on the same course, and a best is always an arrival.
+  claim @race.course == @crossing.course() and @rival.race.course == @crossing.course()
+  claim every crossing, best in @bests {
+    best.course == crossing.course() and best.outcome() == :arrived
+  }
 
 pub fn App.new(crossing: Crossing) -> App {
   App {
@@ -42,14 +47,36 @@ pub fn App.is_new_best(self) -> Bool {
   @race.ticks < best.ticks
 }
 
+// Whether `after` has the right bests for a player who has left the race in `before`. Only their
+// own faster arrival replaces one, and none is ever lost.
+spec fn keeps_bests(before: App, after: App) -> Bool {
+  every crossing: Crossing {
+    earlier = before.bests.get(crossing)
+    is_faster = crossing == before.crossing
+      and before.stage is :ending(_) | :results
+      and before.race.outcome() == :arrived
+      and not (earlier is some(best) and best.ticks <= before.race.ticks)
+
+    if is_faster {
+      after.bests.get(crossing) is some(best) and identical(best.value, before.race)
+    } else {
+      identical(after.bests.get(crossing), earlier)
+    }
+  }
+}
+
 // Leaves the current race for the list of courses.
 pub fn App.choose(edit self, crossing: Crossing) {
+  claim keeps_bests(old self, self)
+
   if @is_new_best() { @bests[@crossing] = Frozen.of(@race) }
   self = App { ..App.new(crossing), bests: @bests }
 }
 
 // Leaves the current race, and lines up for a new one.
 pub fn App.start(edit self, crossing: Crossing) {
+  claim keeps_bests(old self, self)
+
   @choose(crossing)
   @stage = :racing
 }
@@ -84,6 +111,8 @@ pub fn App.tick(edit self) {
       identical(@race, old @race) and (@stage is :results or @stage == :ending(ticks_left - 1))
     :paused | :results => identical(self, old self)
   }
+
+  claim identical(@bests, old @bests)
 
   match @stage {
     :choosing if @race.outcome() is none => @race.tick(rival.tap(@race))
