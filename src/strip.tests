@@ -1,5 +1,6 @@
 import ./course { Course, sand }
 import ./crossings { Crossing }
+import ./frames { Hue, cells, hue }
 import ./rival
 
 // Returns whether the dot at x and y is raised.
@@ -44,4 +45,40 @@ test "a shrunken trail reaches from edge to edge, and leaves out no mark" {
 
 test "the span reaches the far shade even if the trail doesn't" {
   expect span_of([Race.new(Course.new([sand(60)]))]) == Span { first: -1, end: 76 }
+}
+
+test "a cell is red if it holds a skid, or else purple if it holds a missed beat, or else brown" {
+  // Every third tap is late, and short contacts can't hold the descent.
+  var shown = Race.new(Course.new([sand(90), sand(40, -10), sand(40)]))
+  for tick in 0..160 {
+    shown.tick(if tick % 27 is 0 | 8 | 16 { :short } else { none })
+  }
+
+  span = span_of([shown])
+  (width, rows) = each((span.end - span.first, 6), (80, 4), (33, 1))
+  var frame = Frame.new((width, rows))
+  draw(edit frame, 0, rows, shown, span)
+
+  var qualities = Map<(Int, Int), List<Quality>>()
+  for spot, mark in shown.trail.marks {
+    x = (spot.column - span.first) * width / (span.end - span.first)
+    qualities.get_or_insert((x, spot.lane * rows / 24), []).push(mark.quality)
+  }
+
+  screen = cells(frame)
+  var seen = Set<Hue>()
+  for (x, y), held in qualities {
+    expected: Hue = if held.has(:skid) {
+      :red
+    } else if held.has(:off_beat) {
+      :purple
+    } else {
+      :brown
+    }
+
+    expect hue(screen[y][x].color) == expected
+    seen.add(expected)
+  }
+
+  expect seen.size == 3
 }

@@ -1,0 +1,24 @@
+// For tests that look at the colors of what's drawn.
+import extra/tui { Color, Frame }
+
+pub data Cell { glyph: Char, color: Color, background: Color }
+
+// Returns the frame's cells, by row and then by column.
+pub fn cells(frame: Frame) -> List<List<Cell>> {
+  frame.runs().map(runs => runs.flat_map(run => run.text.char_list().map(glyph => {
+    Cell { glyph, color: run.style.color, background: run.style.background }
+  })))
+}
+
+// The colors that the player is told to look for.
+pub type Hue = brown | purple | red | green
+
+// Returns what a person would call a color. It doesn't use the palette, so as to check that too.
+pub fn hue(color: Color) -> Hue? {
+  :rgb(r, g, b) = color else return none
+  (red, green, blue) = (Int(r), Int(g), Int(b))
+  if green > red + 100 and green > blue + 50 { return :green }
+  if blue > red > green { return :purple }
+  if red > 2 * max(green, blue) { return :red }
+  if red > green > blue { :brown } else { none }
+}
