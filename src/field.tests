@@ -1,5 +1,7 @@
 import ./course { sand }
+import ./frames { Cell, Hue, cells, hue }
 import ./head { Contact }
+import ./trail { Quality }
 
 fn race_after(ticks: Int, contact: Contact) -> Race {
   var current = Race.new(Course.new([sand(500)]))
@@ -10,10 +12,14 @@ fn race_after(ticks: Int, contact: Contact) -> Race {
   current
 }
 
-fn drawn(current: Race) -> List<Text> {
+fn frame_of(current: Race) -> Frame {
   var frame = Frame.new((80, rows))
   draw(edit frame, 0, current)
-  frame.text().lines().map(line => "{line.trim_end()}")
+  frame
+}
+
+fn drawn(current: Race) -> List<Text> {
+  frame_of(current).text().lines().map(line => "{line.trim_end()}")
 }
 
 test "the snake stays in view, with room to see ahead" {
@@ -30,4 +36,56 @@ test "the snake is drawn with its tracks behind it, and clean sand ahead" {
     "     ▀▄          ▀▄          ▀▀▀",
     "       █           █          ███",
   ]
+}
+
+fn is_green(cell: Cell) -> Bool { hue(cell.color) == :green or hue(cell.background) == :green }
+
+test "the head is green exactly when a tap would be on the beat, and nothing else ever is" {
+  contact = each(Contact.all)
+  var current = race_after(5 * (contact.ticks + 6) + 1, contact), green_ticks = 0
+  for _ in 0..contact.ticks + 16 {
+    var tapped = copy current
+    tapped.tick(:short)
+    is_on_beat = tapped.tally.on_beat > current.tally.on_beat
+
+    screen = cells(frame_of(current))
+    head_x = current.head_column() - left_edge(current.snake, 80)
+    expect is_green(screen[0][head_x]) == is_on_beat
+    green_rows = if is_on_beat { 2 } else { 0 }
+    expect not screen[green_rows..].any(row => row.any(is_green))
+    if is_on_beat { green_ticks += 1 }
+    current.tick(none)
+  }
+
+  expect green_ticks == 3
+}
+
+test "tracks are brown on the beat, purple off it, and red where the snake slid" {
+  (swing, slope, quality, expected) = each(
+    (6, 0, Quality.clean, Hue.brown),
+    (3, 0, Quality.off_beat, Hue.purple),
+    (6, -12, Quality.skid, Hue.red),
+  )
+
+  var current = Race.new(Course.new([sand(500, slope)]))
+  for tick in 0..140 {
+    current.tick(if tick % (4 + swing) == 0 { :medium } else { none })
+  }
+
+  screen = cells(frame_of(current))
+  left = left_edge(current.snake, 80)
+
+  // The snake is further right than these columns.
+  spots = current.trail.marks.keys().filter(spot => {
+    left <= spot.column < left + 12 and current.trail.marks.get(spot)?.quality == quality
+  })
+
+  expect spots.size > 5
+  for spot in spots {
+    y = spot.lane + 1
+    cell = screen[y / 2][spot.column - left]
+    is_background = y % 2 == 1 and cell.glyph == '▀'
+    expect cell.glyph != ' '
+    expect hue(if is_background { cell.background } else { cell.color }) == expected
+  }
 }

@@ -18,7 +18,7 @@ pub fn hue(color: Color) -> Hue? {
   :rgb(r, g, b) = color else return none
   (red, green, blue) = (Int(r), Int(g), Int(b))
   if green > red + 100 and green > blue + 50 { return :green }
-  if blue > red > green { return :purple }
-  if red > 2 * max(green, blue) { return :red }
+  if red > green and blue > green + 15 { return :purple }
+  if red > green + 80 and green < blue + 40 { return :red }
   if red > green > blue { :brown } else { none }
 }

@@ -1,5 +1,6 @@
 // A Session runs the view with no terminal.
 import extra/tui { Frame }
+import ./frames { cells, hue }
 import ./rival
 
 const escape = "\x1b"
@@ -58,6 +59,19 @@ test "of two taps in one tick, only the later one counts" {
   game.wait(length)
   expect game.state.race.snake.head == :planted(0)
   expect game.state.race.tally.rhythm() is none
+}
+
+test "a player who taps whenever the head is green never misses the beat" {
+  var game = Game()
+  game.press("j")
+  for _ in 0..50 {
+    game.wait(1)
+
+    // At this size, the head is on the row below the sky.
+    if cells(game.render())[7].any(cell => hue(cell.color) == :green) { game.press("j") }
+  }
+
+  expect game.state.race.tally == race.Tally { on_beat: 7 }
 }
 
 test "p stops the clock, until p or a tap" {
