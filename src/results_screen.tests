@@ -1,0 +1,115 @@
+import ./frames { Cell, cells }
+import ./head { Contact }
+import ./rival
+
+// Races the first course to its results, with each tap `swing` ticks into a swing. It uses the
+// contact that's hinted, unless it keeps to `only`.
+fn App.play(edit self, swing: Int, only: Contact? = none) {
+  @start(:ripples)
+  while @stage is not :results {
+    if @race.ticks == 0 or @race.snake.head == :swinging(swing) {
+      @tap(only else rival.contact_for(rival.coming_demand(@race)))
+    }
+
+    @tick()
+  }
+}
+
+fn frame_of(game: App, size: (Int, Int) = (80, 24)) -> Frame {
+  var frame = Frame.new(size)
+  draw(edit frame, game)
+  frame
+}
+
+fn lines_of(game: App) -> List<Text> { frame_of(game).text().lines().map(line => "{line.trim()}") }
+
+// Returns the unbroken rows of Braille beneath the caption that begins with `name`.
+fn trail_under(frame: Frame, name: Str) -> List<List<Cell>> {
+  above = frame.text().lines().find_where(line => line.starts_with(" {name} ")) else return []
+  below = cells(frame)[above + 1..]
+  end = below.find_where(row => row.any(cell => cell.glyph is not '\u{2800}'..='⣿')) else below.size
+  copy below[..end]
+}
+
+fn trail_alone(shown: Race, width: Size, rows: Size, span: skyline.Span) -> List<List<Cell>> {
+  var frame = Frame.new((width, rows))
+  strip.draw(edit frame, 0, rows, shown, span)
+  cells(frame)
+}
+
+test "each caption has the whole of its own race's trail beneath it, and all are to one scale" {
+  (width, height, rows) = each((80, 24, 4), (120, 40, 6), (60, 14, 1))
+  (earlier_swing, swing, best_name) = each((5, 9, "Your best"), (9, 5, "Old best"))
+  var game = App.new(:ripples)
+  game.play(earlier_swing)
+  best = game.race
+  game.play(swing)
+
+  races: List<Race> = [game.race, best, rival.Run.new(game.crossing.course()).race]
+  trails = races.map(shown => trail_alone(shown, width, rows, strip.span_of(races)))
+  expect trails[0] != trails[1] and trails[1] != trails[2] and trails[2] != trails[0]
+
+  frame = frame_of(game, (width, height))
+  for place, name in ["This run", best_name, "Rival"] {
+    expect trail_under(frame, name) == trails[place]
+  }
+}
+
+test "with no best yet, a race is set beside the rival's alone, even if it was scorched" {
+  (swing, outcome) = each((5, race.Outcome.arrived), (14, race.Outcome.scorched))
+  var game = App.new(:ripples)
+  game.play(swing, only: if outcome is :scorched { :long } else { none })
+  expect game.race.outcome() == outcome
+
+  frame = frame_of(game)
+  span = strip.span_of([game.race, game.rival.race])
+  expect trail_under(frame, "This run") == trail_alone(game.race, 80, 4, span)
+  expect trail_under(frame, "Rival") == trail_alone(game.rival.race, 80, 4, span)
+  expect trail_under(frame, each("Your best", "Old best")).is_empty()
+}
+
+test "the headline says who won and by how much, and whether it's a best" {
+  var game = App.new(:ripples), headlines = List<Text>()
+  for swing in [8, 5, 6, 5, 7, 4] {
+    game.play(swing)
+    headlines.push(lines_of(game)[0].trim_prefix("Morning Ripples   "))
+  }
+
+  // The rival takes 20.79s, and these take 32.62s, 19.39s, 19.25s, 19.39s, 20.79s and 31.08s.
+  expect headlines == [
+    "Safe, but 11.83s behind the rival. Your best yet!",
+    "You beat the rival by 1.40s. Your best yet!",
+    "You beat the rival by 1.54s. Your best yet!",
+    "You beat the rival by 1.40s.",
+    "A dead heat.",
+    "Safe, but 10.29s behind the rival.",
+  ]
+}
+
+test "being scorched is no win, though it's over sooner than the rival's race" {
+  var game = App.new(:ripples)
+  game.start(:ripples)
+  while game.stage is not :results {
+    if game.race.ticks is 0 | 8 | 16 | 24 { game.tap(:short) }
+    game.tick()
+  }
+
+  expect game.race.ticks < game.rival.race.ticks
+  lines = lines_of(game)
+  expect lines[0] == "Morning Ripples   Scorched before the shade."
+  expect lines[22].starts_with("Contact soaks up heat.")
+}
+
+test "each caption has its own race's time and tally, and the advice is for this run" {
+  var game = App.new(:ripples)
+  game.play(9)
+  game.play(4)
+  lines = lines_of(game)
+  expect lines.filter(line => line.contains("slipped")) == [
+    "This run   31.08s    rhythm 0%    early 70   late 0    slipped 0.00s",
+    "Old best   36.61s    rhythm 0%    early 0    late 46   slipped 1.26s",
+    "Rival      20.79s    rhythm 100%  early 0    late 0    slipped 0.00s",
+  ]
+
+  expect lines[22].starts_with("You're rushing.")
+}
