@@ -76,6 +76,10 @@ fn Race.timing(self) -> Timing? {
   @snake.head.timing()
 }
 
+spec fn one_if(happened: Bool) -> Int {
+  if happened { 1 } else { 0 }
+}
+
 // The clock starts at the first tap, and stops when the race ends.
 pub fn Race.tick(edit self, tap: Contact?) {
   spec is_on = (old self).outcome() is none and (old @ticks > 0 or tap is not none)
@@ -119,6 +123,18 @@ pub fn Race.tick(edit self, tap: Contact?) {
           > @snake.segments.count(other => other.is_planted)
     }
   }
+
+  // Each tap is judged by the head as the player saw it, and tallied once. One that ends a rest in
+  // the shade isn't judged.
+  spec is_tapped = is_on and tap is not none
+  spec is_judged = is_tapped and not (old @snake.head is :resting and (old self).is_head_in_shade())
+  spec judged = if is_judged { some((old @snake).head.timing()) } else { none }
+  claim @last_timing == if is_tapped { judged } else { old @last_timing }
+  claim @tally.early == old @tally.early + one_if(judged == :early)
+    and @tally.on_beat == old @tally.on_beat + one_if(judged == :on_beat)
+    and @tally.late == old @tally.late + one_if(judged == :late)
+    and @tally.slips == old @tally.slips + one_if(is_on and @snake.footing.slide() != 0)
+    and @tally.backslides == old @tally.backslides + one_if(is_on and @snake.footing.slide() < 0)
 
   if @outcome() is not none or (@ticks == 0 and tap is none) { return }
   if tap is not none {
