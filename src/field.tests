@@ -89,3 +89,12 @@ test "tracks are brown on the beat, purple off it, and red where the snake slid"
     expect hue(if is_background { cell.background } else { cell.color }) == expected
   }
 }
+
+test "planted segments are darker than lifted ones, and both redden with heat" {
+  lane = each(0..24)
+  planted = skin(Segment { position: 0 }, lane)
+  lifted = skin(Segment { position: 0, is_planted: false }, lane)
+  expect planted.red < lifted.red and planted.green < lifted.green and planted.blue < lifted.blue
+  scorched = Segment { position: 0, is_planted: each(true, false), heat: max_heat }
+  expect hue(skin(scorched, lane).color()) == :red
+}

@@ -1,0 +1,70 @@
+import ./rival
+
+// Returns a race on The Saddle after the rival's taps have brought the head to `column`.
+fn game_at(column: Int) -> App {
+  var game = App.new(:saddle)
+  game.start(:saddle)
+  while game.race.head_column() < column and game.race.outcome() is none {
+    if rival.tap(game.race) is some(contact) { game.tap(contact) }
+    game.tick()
+  }
+
+  game
+}
+
+// Waits until the head has swung for `swing` ticks, and then plants a short patch.
+fn App.tap_after(edit self, swing: Int) {
+  while @race.snake.head != :swinging(swing) { @tick() }
+  @tap(:short)
+  @tick()
+}
+
+fn lines_of(game: App) -> List<Text> {
+  var frame = Frame.new((80, 24))
+  draw(edit frame, game)
+  frame.text().lines().map(line => "{line.trim_end()}")
+}
+
+test "the gauges follow a snake that climbs well, and then loses its grip and its rhythm" {
+  var game = game_at(70)
+  expect lines_of(game)[21..23] == [
+    " beat ········██▒▒▒▒▒▒········ on the beat    flow ◆ ◆ ◆ ◆",
+    " grip ████████················ 8, needs 8     heat █··················· 7%",
+  ]
+
+  for swing in [6, 6, 9] { game.tap_after(swing) }
+  expect lines_of(game)[21..23] == [
+    " beat ██········▒▒▒▒▒▒········ late           flow ◇ ◇ ◇ ◇",
+    " grip █████xxx················ 5/8 SLIPPING   heat ██·················· 10%",
+  ]
+
+  // The heat is that of the hottest segment, which isn't the head.
+  game.tap_after(3)
+  expect game.race.snake.segments[0].heat == 100
+  expect lines_of(game)[21..23] == [
+    " beat ██········▒▒▒▒▒▒········ early          flow ◇ ◇ ◇ ◇",
+    " grip ██████xx················ 6/8 SLIPPING   heat ██·················· 13%",
+  ]
+}
+
+test "the rival's marker keeps level with a player who taps as it does, and leaves one who stops" {
+  var game = game_at(70)
+  level = lines_of(game)
+  expect level[0].ends_with(" 5.88s   rival ▽ 26.81s")
+  expect level[1].contains("▼") and not level[1].contains("▽")
+
+  for _ in 0..40 { game.tick() }
+  (before_player, _) = lines_of(game)[1].cut_text("▼")
+  expect lines_of(game)[1].contains("▽") and not before_player.contains("▽")
+}
+
+test "the notice says that the race is paused, or how it ended" {
+  var game = game_at(70)
+  expect notice(game) is none
+  game.toggle_pause()
+  expect lines_of(game)[2].contains("Paused.")
+  game.toggle_pause()
+  while game.stage is :racing { game.tick() }
+  expect lines_of(game)[2].contains("Scorched!")
+  expect lines_of(game_at(999))[2].contains("Shade at last!")
+}
