@@ -43,9 +43,9 @@ fn Game.finish(edit self, delay: Int = 0) {
 }
 
 test "each key plants a patch of its own length at the next tick" {
-  (key, length) = each(("j", 2), ("k", 4), ("l", 7), ("1", 2), (" ", 4), ("L", 7))
+  (keys, length) = each(("jJ1", 2), ("kK2 ", 4), ("lL3", 7))
   var game = Game()
-  game.press(key)
+  game.press("{each(keys.char_list())}")
   game.wait(length)
   expect game.state.race.snake.head == :planted(0)
   game.wait(1)
@@ -133,7 +133,11 @@ test "a scorched snake is shown its trail too" {
     game.wait(8)
   }
 
-  game.wait(140)
+  // The last moment of the race is shown first.
+  while game.state.stage is :racing { game.wait(1) }
+  expect game.render().text().contains("Scorched!")
+
+  game.wait(17)
   screen = game.render().text()
   expect screen.contains("Scorched before the shade.") and screen.contains("This run   scorched")
 }
@@ -150,6 +154,26 @@ test "the list of courses wraps around, and Enter races the chosen one" {
   game.press("\r")
   expect game.state.crossing == :saddle and game.state.stage is :racing
   expect game.state.race.ticks == 0
+}
+
+test "in the list of courses, j and k move and Space starts, with no tap" {
+  var game = Game()
+  game.press(escape)
+  game.press("jjk")
+  expect game.state.crossing == :saddle and game.state.stage is :choosing
+  game.press(" ")
+  game.wait(2)
+  expect game.state.crossing == :saddle and game.state.stage is :racing
+  expect game.state.race.ticks == 0
+}
+
+test "no key that taps takes the results away" {
+  var game = Game()
+  game.finish()
+  results = game.render().text()
+  game.press("jkl123 JKL")
+  game.wait(3)
+  expect game.render().text() == results
 }
 
 test "Enter goes on from the results to the next course, and the list shows the best" {
