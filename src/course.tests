@@ -12,3 +12,7 @@ test "a position just short of the start is still in the shade" {
   expect [-1, 0, 9, 10].map(position => course.ground_under(position).surface)
     == [:shade, :sand, :sand, :shade]
 }
+
+test "the shade of a bush is level, so a snake can rest there" {
+  expect Course.new([sand(1, 5), shade(1)]).ground(1) == Ground { slope: 0, surface: :shade }
+}

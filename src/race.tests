@@ -62,6 +62,18 @@ test "a snake is lying in the sun even if only its tail is" {
   expect race.is_head_in_shade() and race.is_lying_in_sun()
 }
 
+test "a resting snake is warned exactly while some of it is heating up" {
+  var race = Race.new(Course.new([sand(each(1..30)), shade(200)]))
+  for swing in [6, 6, 6, 14] { race.stride(:short, swing) }
+  for _ in 0..30 {
+    before = race.snake.segments
+    race.tick(none)
+    heats = race.snake.segments.map(segment => segment.heat)
+    is_heating = List.filled_by(24, i => heats[i] > before[i].heat).has(true)
+    expect race.is_lying_in_sun() == is_heating
+  }
+}
+
 test "a race's trail shows its missed beats and its slides" {
   (swing, slope, worst) = each(
     (6, 0, Quality.clean),

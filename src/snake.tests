@@ -1,4 +1,5 @@
 import ./course { sand }
+import ./rival
 
 const flat = Course.new([])
 
@@ -83,6 +84,16 @@ test "on the beat, short contacts hold a slope of 4, medium ones 8 and long ones
   direction = each(1, -1)
   expect not slips(contact, each(5..=7), slope * direction)
   expect slips(contact, 7, (slope + 1) * direction)
+}
+
+test "long contacts hold a slope of 12 if they're tapped early in the beat" {
+  expect not slips(:long, each(5, 6), each(12, -12))
+}
+
+test "the hinted contact is the shortest that holds a slope on the beat" {
+  slope = each(0..=10)
+  expect Contact.all.first_where(contact => not slips(contact, 7, slope))
+    == rival.contact_for(slope)
 }
 
 test "longer contacts are faster up a steep slope" {
