@@ -1,4 +1,4 @@
-import ./frames { Cell, cells }
+import ./frames { Cell, cells, hue }
 import ./head { Contact }
 import ./rival
 
@@ -112,4 +112,17 @@ test "each caption has its own race's time and tally, and the advice is for this
   ]
 
   expect lines[22].starts_with("You're rushing.")
+}
+
+test "the dunes above the trails are to the trails' scale" {
+  var game = App.new(:ripples), dunes = Frame.new((80, 3))
+  game.play(6)
+  span = strip.span_of([game.race, game.rival.race])
+  skyline.draw_overview(edit dunes, 0, 3, game.race.course, span)
+  expect cells(frame_of(game))[1..4] == cells(dunes)
+}
+
+test "the legend has the colors of the dots" {
+  expect legend().map(run => (run.text.trim(), hue(run.style.color)))
+    == [("⠱⡀ on the beat", :brown), ("⠱⡀ off the beat", :purple), ("⣷⡄ skid", :red)]
 }

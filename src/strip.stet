@@ -42,6 +42,7 @@ fn widened(span: Span, shown: Race) -> Span {
 
 pub fn draw(edit frame: Frame, top: Int, rows: Size, shown: Race, span: Span) {
   require every spot, _ in shown.trail.marks { span.first <= spot.column < span.end }
+  proved require every spot, _ in shown.trail.marks { span.first <= spot.column < span.end }
 
   width = frame.columns
   if width == 0 or rows == 0 { return }
