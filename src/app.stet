@@ -83,6 +83,11 @@ pub fn App.start(edit self, crossing: Crossing) {
 
 pub fn App.toggle_pause(edit self) {
   claim identical(self, App { ..old self, stage: @stage })
+  claim match old @stage {
+    :racing => @stage is :paused
+    :paused => @stage is :racing
+    :choosing | :ending(_) | :results => @stage == old @stage
+  }
 
   if @stage is :racing { @stage = :paused } else if @stage is :paused { @stage = :racing }
 }
@@ -106,7 +111,9 @@ pub fn App.tick(edit self) {
   // results, and they stay.
   claim match old @stage {
     :choosing => @stage is :choosing
-    :racing => identical(@race, (old @race).ticked(old @tapped)) and @tapped is none
+    :racing => identical(@race, (old @race).ticked(old @tapped))
+      and @tapped is none
+      and @stage is :racing | :ending(_)
     :ending(ticks_left) =>
       identical(@race, old @race) and (@stage is :results or @stage == :ending(ticks_left - 1))
     :paused | :results => identical(self, old self)
