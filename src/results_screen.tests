@@ -126,3 +126,12 @@ test "the legend has the colors of the dots" {
   expect legend().map(run => (run.text.trim(), hue(run.style.color)))
     == [("⠱⡀ on the beat", :brown), ("⠱⡀ off the beat", :purple), ("⣷⡄ skid", :red)]
 }
+
+test "in twelve rows, the legend isn't written over the rival's trail" {
+  var game = App.new(:ripples)
+  game.play(9)
+  best = game.race
+  game.play(5)
+  span = strip.span_of([game.race, best, game.rival.race])
+  expect trail_under(frame_of(game, (80, 12)), "Rival") == trail_alone(game.rival.race, 80, 1, span)
+}
