@@ -135,3 +135,27 @@ test "in twelve rows, the legend isn't written over the rival's trail" {
   span = strip.span_of([game.race, best, game.rival.race])
   expect trail_under(frame_of(game, (80, 12)), "Rival") == trail_alone(game.rival.race, 80, 1, span)
 }
+
+test "however short the terminal, each trail is whole if there's a row for it and its caption" {
+  var game = App.new(:ripples), names: List<Str> = ["This run"], races = List<Race>()
+  if each(false, true) {
+    game.play(9)
+    names.push("Old best")
+    races.push(game.race)
+  }
+
+  game.play(5)
+  names.push("Rival")
+  races = [game.race] + races + [game.rival.race]
+  for height in 1..=30 {
+    frame = frame_of(game, (80, height))
+    expect frame.text().starts_with(" Morning Ripples   You beat the rival")
+
+    // The headline takes one row.
+    for place, name in names.first_items((height - 1) / 2) {
+      shown = trail_under(frame, name)
+      expect not shown.is_empty()
+      expect shown == trail_alone(races[place], 80, shown.size, strip.span_of(races))
+    }
+  }
+}

@@ -237,3 +237,19 @@ test "a short terminal still shows the head and the gauges" {
   lines = game.render().text().lines().map(line => "{line.trim()}")
   expect lines[2] == "▀▄▄▀" and lines[9].starts_with("beat")
 }
+
+test "in a short terminal, a line of words is whole or left out, and never mixed with another" {
+  var game = Game()
+  each(game.press(escape), game.press("k"), game.finish())
+  game.wait(1)
+  full_size = lines_of_words(game.render())
+  for height in 1..24 {
+    game.session.resize((80, height))
+    expect lines_of_words(game.render()).filter(line => not full_size.has(line)) == []
+  }
+}
+
+// The only letters in a picture are the keys that it hints at.
+fn lines_of_words(frame: Frame) -> List<Text> {
+  frame.text().lines().filter(line => line.contains("e")).map(line => "{line.trim_end()}")
+}
