@@ -32,4 +32,5 @@
 - The rival plays by the same rules, on sand of its own, and runs the same race every time.
 - Only a faster arrival replaces a best time. Bests last until the program ends, and nothing is saved.
 - In the list of courses, `j` and `k` move as the arrows do, and Space starts as Enter does.
-- A terminal that's too short loses the sky first, and then the snake's tail.
+- A terminal that's too short loses the sky first, and then the snake's tail. Its results lose the
+  dunes first, then the legend, the advice and the keys, and only then a trail, the player's last.

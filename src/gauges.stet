@@ -16,9 +16,9 @@ pub const rows = 2
 const second_column = 46
 
 pub fn draw(edit frame: Frame, top: Int, current: Race) {
-  frame.put_row(1, top, beat(current.snake.head) + verdict(current.last_timing))
+  lettering.put_line(edit frame, top, beat(current.snake.head) + verdict(current.last_timing))
   frame.put_row(second_column, top, flow(current.snake.flow))
-  frame.put_row(1, top + 1, grip(current.snake.footing))
+  lettering.put_line(edit frame, top + 1, grip(current.snake.footing))
   frame.put_row(second_column, top + 1, warmth(current.snake.heat()))
 }
 

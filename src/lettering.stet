@@ -14,8 +14,18 @@ pub fn bold(text: Str, color: Rgb = palette.text) -> Run {
 }
 
 pub fn clear(edit frame: Frame) {
-  blank = " ".repeat(frame.columns)
-  for row in 0..frame.rows { frame.put(0, row, blank, palette.text.on(palette.panel)) }
+  for row in 0..frame.rows { clear_row(edit frame, row) }
+}
+
+fn clear_row(edit frame: Frame, row: Int) {
+  frame.put(0, row, " ".repeat(frame.columns), palette.text.on(palette.panel))
+}
+
+// Takes the whole row, so where a terminal is too short for two lines, the later one replaces the
+// earlier.
+pub fn put_line(edit frame: Frame, row: Int, runs: [Run]) {
+  clear_row(edit frame, row)
+  frame.put_row(1, row, runs)
 }
 
 pub fn put_right(edit frame: Frame, row: Int, runs: [Run]) {
@@ -30,7 +40,7 @@ pub fn put_centered(edit frame: Frame, row: Int, run: Run) {
 pub fn put_keys(edit frame: Frame, keys: [(Str, Str)]) {
   var runs = List<Run>()
   for (key, action) in keys { runs.extend([bold(key), faint(" {action}   ")]) }
-  frame.put_row(1, frame.rows - 1, runs)
+  put_line(edit frame, frame.rows - 1, runs)
 }
 
 pub fn seconds(time: Duration) -> Text { "{time.float_seconds().to_fixed(2)}s" }

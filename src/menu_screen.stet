@@ -17,12 +17,17 @@ pub fn draw(edit frame: Frame, game: App) {
   rules_top = frame.rows - 1 - rules.size
   lettering.clear(edit frame)
   scene.draw(edit frame, list_top + Crossing.all.size, rules_top, game.race, [])
-  for line, rule in rules { frame.put_row(1, rules_top + line, [plain(rule)]) }
+  for line, rule in rules {
+    lettering.put_line(edit frame, rules_top + line, [plain(rule)])
+  }
+
   lettering.put_keys(edit frame, [("↑ ↓", "choose"), ("enter", "race"), ("q", "quit")])
 
   // This comes last, so that it's whole even if the terminal is too short for the rest.
-  frame.put_row(1, 0, [bold("S I D E W I N D E R   C R O S S I N G", palette.sand)])
-  for place, crossing in Crossing.all { frame.put_row(1, list_top + place, entry(game, crossing)) }
+  lettering.put_line(edit frame, 0, [bold("S I D E W I N D E R   C R O S S I N G", palette.sand)])
+  for place, crossing in Crossing.all {
+    lettering.put_line(edit frame, list_top + place, entry(game, crossing))
+  }
 }
 
 fn entry(game: App, crossing: Crossing) -> List<Run> {

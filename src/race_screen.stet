@@ -37,7 +37,7 @@ pub fn draw(edit frame: Frame, game: App) {
 }
 
 fn draw_heading(edit frame: Frame, game: App) {
-  frame.put_row(1, 0, [bold(game.crossing.title, palette.sand)])
+  lettering.put_line(edit frame, 0, [bold(game.crossing.title, palette.sand)])
   lettering.put_right(edit frame, 0, [
     bold(seconds(game.race.time())),
     faint("   rival ▽ "),

@@ -8,11 +8,10 @@ import ./skyline
 import ./strip
 
 const overview_top = 1
-const overview_rows = 3
-const strips_top = overview_top + overview_rows
+const max_overview_rows = 3
 
 // For the legend, the advice and the keys.
-const footer_rows = 4
+const max_footer_rows = 3
 
 pub fn draw(edit frame: Frame, game: App) {
   var names: List<Str> = ["This run"], races: List<Race> = [game.race]
@@ -24,29 +23,49 @@ pub fn draw(edit frame: Frame, game: App) {
   names.push("Rival")
   races.push(game.rival.race)
 
-  // Each trail has a caption above it. One that was too tall for its width would lose its slant.
-  room = (frame.rows - strips_top - footer_rows) / races.size
+  // A row for each trail and one for its caption come first, then the footer, and then the dunes.
+  spare = frame.rows - overview_top - 2 * races.size
+  footer_rows = spare.clamp(0, max_footer_rows)
+  overview_rows = (spare - footer_rows).clamp(0, max_overview_rows)
+  strips_top = overview_top + overview_rows
+
+  // The trails grow into what's left, less a gap above the footer. One that was too tall for its
+  // width would lose its slant.
+  room = (frame.rows - strips_top - footer_rows - 1) / races.size
   rows = min(room - 1, frame.columns / 20).clamp(1, 6)
   pitch = rows + if room > rows + 1 { 2 } else { 1 }
   span = strip.span_of(races)
 
   lettering.clear(edit frame)
-  frame.put_row(1, 0, [bold("{game.crossing.title}   ", palette.sand), headline(game)])
+  lettering.put_line(edit frame, 0, [
+    bold("{game.crossing.title}   ", palette.sand),
+    headline(game),
+  ])
   skyline.draw_overview(edit frame, overview_top, overview_rows, game.race.course, span)
   for place, shown in races {
     top = strips_top + (place + 1) * pitch - rows
-    frame.put_row(1, top - 1, caption(names[place], shown))
+    lettering.put_line(edit frame, top - 1, caption(names[place], shown))
     strip.draw(edit frame, top, rows, shown, span)
   }
 
-  frame.put_row(1, frame.rows - 3, legend())
-  frame.put_row(1, frame.rows - 2, [plain(advice(game.race))])
-  lettering.put_keys(edit frame, [
-    ("r", "race again"),
-    ("enter", "next course"),
-    ("esc", "courses"),
-    ("q", "quit"),
-  ])
+  draw_footer(edit frame, footer_rows, game.race)
+}
+
+// Draws as many of its lines as there are rows for, from the bottom up.
+fn draw_footer(edit frame: Frame, rows: Size, shown: Race) {
+  if rows >= 3 { lettering.put_line(edit frame, frame.rows - 3, legend()) }
+  if rows >= 2 {
+    lettering.put_line(edit frame, frame.rows - 2, [plain(advice(shown))])
+  }
+
+  if rows >= 1 {
+    lettering.put_keys(edit frame, [
+      ("r", "race again"),
+      ("enter", "next course"),
+      ("esc", "courses"),
+      ("q", "quit"),
+    ])
+  }
 }
 
 fn headline(game: App) -> Run {
