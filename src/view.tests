@@ -253,3 +253,12 @@ test "in a short terminal, a line of words is whole or left out, and never mixed
 fn lines_of_words(frame: Frame) -> List<Text> {
   frame.text().lines().filter(line => line.contains("e")).map(line => "{line.trim_end()}")
 }
+
+test "in sixteen rows, a pause doesn't hide the green head" {
+  var game = Game((80, 16))
+  game.press("j")
+  game.wait(7)
+  game.press("p")
+  expect game.render().text().contains("Paused.")
+  expect cells(game.render())[2].any(cell => hue(cell.color) == :green)
+}
