@@ -1,3 +1,5 @@
+import ./field
+import ./frames { cells }
 import ./rival
 
 // Returns a race on The Saddle after the rival's taps have brought the head to `column`.
@@ -67,4 +69,29 @@ test "the notice says that the race is paused, or how it ended" {
   while game.stage is :racing { game.tick() }
   expect lines_of(game)[2].contains("Scorched!")
   expect lines_of(game_at(999))[2].contains("Shade at last!")
+}
+
+test "at any height, a notice is shown whole, and covers none of the snake or its tracks" {
+  var game = App.new(:saddle)
+  game.start(:saddle)
+  moment = each("set off", "Paused", "lying on hot sand", "Scorched", "Shade at last")
+  if moment != "set off" {
+    game = game_at(if moment == "Shade at last" { 999 } else { 70 })
+  }
+
+  if moment == "Paused" { game.toggle_pause() }
+  while not (notice(game) else "").contains(moment) { game.tick() }
+
+  var sand = Frame.new((80, field.rows))
+  field.draw(edit sand, 0, game.race)
+  for height in 7..=26 {
+    var frame = Frame.new((80, height))
+    draw(edit frame, game)
+    expect frame.text().contains(notice(game) else panic("there's no notice"))
+
+    // Two rows are kept above the sand, and four below it.
+    end = height - 4
+    top = max(end - field.rows, 2)
+    expect cells(frame)[top..end] == cells(sand)[..end - top]
+  }
 }
