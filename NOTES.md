@@ -34,3 +34,4 @@
 - In the list of courses, `j` and `k` move as the arrows do, and Space starts as Enter does.
 - A terminal that's too short loses the sky first, and then the snake's tail. Its results lose the
   dunes first, then the legend, the advice and the keys, and only then a trail, the player's last.
+- A notice is written in the sky, or with no sky over the map of the course, and never on the sand.

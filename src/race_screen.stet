@@ -7,6 +7,7 @@ import ./palette
 import ./scene
 import ./skyline { Marker }
 
+const progress_row = 1
 const sky_top = 2
 
 pub fn draw(edit frame: Frame, game: App) {
@@ -17,7 +18,7 @@ pub fn draw(edit frame: Frame, game: App) {
   ]
 
   lettering.clear(edit frame)
-  skyline.draw_progress(edit frame, 1, game.race.course, markers)
+  skyline.draw_progress(edit frame, progress_row, game.race.course, markers)
   scene.draw(edit frame, sky_top, gauges_top, game.race, markers)
   gauges.draw(edit frame, gauges_top, game.race)
   draw_heading(edit frame, game)
@@ -32,7 +33,9 @@ pub fn draw(edit frame: Frame, game: App) {
   ])
 
   if notice(game) is some(message) {
-    lettering.put_centered(edit frame, sky_top, bold("  {message}  ", palette.caution))
+    // With no sky, the snake's head is in the first row of the scene.
+    row = if scene.sky_rows(sky_top, gauges_top) > 0 { sky_top } else { progress_row }
+    lettering.put_centered(edit frame, row, bold("  {message}  ", palette.caution))
   }
 }
 

@@ -5,16 +5,19 @@ import ./gauges
 import ./race { Race }
 import ./skyline { Horizon, Marker }
 
-// Fills the rows from `top` up to `end`. The sky takes whatever rows are spare, and if there are
-// too few, the snake's tail is cut off and not its head.
+// The sky takes whatever rows the sand and its key hints leave.
+pub fn sky_rows(top: Size, end: Int) -> Size { max(end - top - 1 - field.rows, 0) }
+
+// Fills the rows from `top` up to `end`. If there are too few, the snake's tail is cut off and not
+// its head.
 pub fn draw(edit frame: Frame, top: Size, end: Int, shown: Race, markers: [Marker]) {
   if end <= top { return }
   var desert = Frame.new((frame.columns, end - top))
-  sky_rows = max(desert.rows - 1 - field.rows, 0)
+  field_top = sky_rows(top, end)
   left = field.left_edge(shown.snake, frame.columns)
-  horizon = Horizon { top: 0, rows: sky_rows, left, focus: shown.snake.middle_column() }
+  horizon = Horizon { top: 0, rows: field_top, left, focus: shown.snake.middle_column() }
   horizon.draw(edit desert, shown.course, markers)
-  field.draw(edit desert, sky_rows, shown)
+  field.draw(edit desert, field_top, shown)
   gauges.draw_hints(edit desert, desert.rows - 1, shown.course, left)
   frame.put_frame(0, top, desert)
 }
