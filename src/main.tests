@@ -2,7 +2,9 @@
 import sockets { FakeSignals }
 import system { FakeEnv, FakeLog, FakeStdin, FakeStdout }
 import unix { FakeTerminal }
+import extra/tui
 import ./crossings { Crossing }
+import ./frames { cells }
 import ./keys
 import ./race { Race, tick_time }
 import ./rival
@@ -58,4 +60,21 @@ test "the terminal is put back after SIGTERM" {
 test "it says so if there's no terminal" {
   Terminal.attached = false
   expect main() == 1 and Log.lines.any(line => line.contains("can't use the terminal"))
+}
+
+test "on a terminal with 16 colors, the rival's clean trail isn't drawn in the red of a skid" {
+  run_as_written()
+  Env.vars["TERM"] = "xterm"
+
+  // Two strides put the tail on the sand, and lying there ends the race.
+  Stdin.after(10ms, "\rj")
+  Stdin.after(600ms, "j")
+  Stdin.after(15s, "q")
+  expect main() == 0
+
+  var screen = tui.Pane.new(80, 24, 0)
+  (until_exit, _) = Stdout.out.cut_bytes("\x1b[?1049l")
+  _ = screen.push(until_exit)
+  expect screen.frame(0).text().lines()[11].starts_with(" Rival")
+  expect cells(screen.frame(0))[12].count(cell => cell.color == :red) == 0
 }
