@@ -1,0 +1,127 @@
+// These look at the game as a terminal shows it, after rounding each color to one that it has.
+import colors { ColorSupport }
+import extra/tui { Color, Frame }
+import ./course { Surface }
+import ./crossings { Crossing }
+import ./field
+import ./frames { Cell, Hue, cells, hue }
+import ./head { Contact }
+import ./race { Race }
+import ./rival
+import ./strip
+import ./trail { Spot, worse }
+
+const supports: [ColorSupport; 3] = [:ansi16, :ansi256, :true_color]
+
+// Returns a race after every eighth tick, for a player who keeps the beat with the hinted contacts,
+// one who misses it, and one who slips.
+fn moments_on(crossing: Crossing) -> List<Race> {
+  var moments = List<Race>()
+  players: [(Int, Contact?); 3] = [(6, none), (8, none), (6, :short)]
+  for (swing, only) in players {
+    var current = Race.new(crossing.course())
+    while current.outcome() is none and current.ticks < 480 {
+      is_due = current.ticks == 0 or current.snake.head == :swinging(swing)
+      current.tick(
+        if is_due { only else rival.contact_for(rival.coming_demand(current)) } else { none }
+      )
+      if current.ticks % 8 == 0 { moments.push(current) }
+    }
+  }
+
+  moments
+}
+
+fn field_of(shown: Race) -> List<List<Cell>> {
+  var frame = Frame.new((80, field.rows))
+  field.draw(edit frame, 0, shown)
+  cells(frame)
+}
+
+// Of 16 colors, none is a brown that would show on sand.
+fn hue_in_16(quality: Quality) -> Hue? {
+  match quality {
+    :clean => none
+    :off_beat => :purple
+    :skid => :red
+  }
+}
+
+test "on any terminal and any ground, a color means bare ground or one kind of track, never two" {
+  support = each(supports)
+  var meanings = List<(Ground, Color, Quality?)>()
+  for shown in moments_on(each(Crossing.all)) {
+    left = field.left_edge(shown.snake, 80)
+    screen = field_of(shown)
+
+    // The snake and its shadow are further right than these columns.
+    for x in 0..10 {
+      for lane in 0..24 {
+        y = lane + 1
+        cell = screen[y / 2][x].rounded(support)
+        is_ink = cell.glyph == '█' or cell.glyph == if y % 2 == 0 { '▀' } else { '▄' }
+        color = if is_ink { cell.color } else { cell.background }
+        quality = shown.trail.marks.get(Spot { lane, column: left + x })?.quality
+        meanings.push_unique((shown.course.ground(left + x), color, quality))
+      }
+    }
+  }
+
+  expect Quality.all.all(quality => meanings.any(meaning => meaning.2 == quality))
+  for (place, color, quality) in meanings {
+    expect meanings.count(other => other.0 == place and other.1 == color) == 1
+    if support is :ansi16 and quality is some(track) { expect hue(color) == hue_in_16(track) }
+  }
+}
+
+test "on any terminal, the dots in the results stand out from the ground, and from other kinds" {
+  support = each(supports)
+  var meanings = List<(Color, Quality)>()
+  for shown in moments_on(each(Crossing.all)).filter(moment => moment.ticks % 120 == 0) {
+    span = strip.span_of([shown])
+    var frame = Frame.new((80, 4)), worst = Map<(Int, Int), Quality>()
+    strip.draw(edit frame, 0, 4, shown, span)
+    for spot, track in shown.trail.marks {
+      edit quality = worst.get_or_insert((span.x(spot.column, 80), spot.lane / 6), :clean)
+      quality = worse(quality, track.quality)
+    }
+
+    screen = cells(frame)
+    for (x, y), quality in worst {
+      cell = screen[y][x].rounded(support)
+      expect cell.color != cell.background
+      if support is :ansi16 { expect hue(cell.color) == hue_in_16(quality) }
+      meanings.push_unique((cell.color, quality))
+    }
+  }
+
+  expect meanings.size == 3 and meanings.all(a => meanings.count(b => a.0 == b.0) == 1)
+}
+
+test "on any terminal, shade, sand and rusty sand have no color in common on level ground" {
+  support = each(supports)
+  var meanings = List<(Color, Surface)>()
+  for shown in moments_on(:pan) {
+    left = field.left_edge(shown.snake, 80)
+    for x, cell in field_of(shown)[0][60..] {
+      place = shown.course.ground(left + 60 + x)
+      if place.slope == 0 {
+        meanings.push_unique((cell.rounded(support).background, place.surface))
+      }
+    }
+  }
+
+  expect Surface.all.all(surface => meanings.any(meaning => meaning.1 == surface))
+  expect meanings.all(a => meanings.count(b => a.0 == b.0) == 1)
+}
+
+test "with 16 colors too, there's green on the snake exactly when a tap would be on the beat" {
+  for shown in moments_on(:pan) {
+    has_green = field_of(shown).any(row => row.any(cell => {
+      seen = cell.rounded(:ansi16)
+      hue(seen.color) == :green or hue(seen.background) == :green
+    }))
+
+    expect has_green == (shown.snake.head.timing() is :on_beat)
+  }
+}
