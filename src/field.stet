@@ -20,7 +20,7 @@ pub fn draw(edit frame: Frame, top: Int, current: Race) {
   for lane in 0..segment_count {
     for x in 0..picture.width {
       mark = current.trail.marks.get(Spot { lane, column: left + x }) else continue
-      picture.ink(x, lane + 1, palette.mark(mark.quality), 38 + 7 * mark.depth)
+      picture.ink(x, lane + 1, palette.mark(mark.quality), palette.mark_strength(mark.depth))
     }
   }
 
@@ -80,6 +80,6 @@ fn skin(segment: Segment, lane: Int) -> Rgb {
   if segment.is_planted { return rgb(34, 44, 30).toward(rgb(170, 0, 0), heat) }
 
   // Its bands line up with the rows of cells.
-  pale = if (lane + 1) / 2 % 2 == 0 { rgb(255, 255, 244) } else { rgb(96, 150, 112) }
+  pale = if (lane + 1) / 2 % 2 == 0 { rgb(255, 255, 244) } else { palette.band() }
   pale.toward(rgb(255, 72, 40), heat)
 }

@@ -32,9 +32,9 @@ fn moments_on(crossing: Crossing) -> List<Race> {
   moments
 }
 
-fn field_of(shown: Race) -> List<List<Cell>> {
+fn field_of(shown: Race, support: ColorSupport) -> List<List<Cell>> {
   var frame = Frame.new((80, field.rows))
-  field.draw(edit frame, 0, shown)
+  with Colors = TerminalColors { support } { field.draw(edit frame, 0, shown) }
   cells(frame)
 }
 
@@ -52,7 +52,7 @@ test "on any terminal and any ground, a color means bare ground or one kind of t
   var meanings = List<(Ground, Color, Quality?)>()
   for shown in moments_on(each(Crossing.all)) {
     left = field.left_edge(shown.snake, 80)
-    screen = field_of(shown)
+    screen = field_of(shown, support)
 
     // The snake and its shadow are further right than these columns.
     for x in 0..10 {
@@ -80,7 +80,7 @@ test "on any terminal, the dots in the results stand out from the ground, and fr
   for shown in moments_on(each(Crossing.all)).filter(moment => moment.ticks % 120 == 0) {
     span = strip.span_of([shown])
     var frame = Frame.new((80, 4)), worst = Map<(Int, Int), Quality>()
-    strip.draw(edit frame, 0, 4, shown, span)
+    with Colors = TerminalColors { support } { strip.draw(edit frame, 0, 4, shown, span) }
     for spot, track in shown.trail.marks {
       edit quality = worst.get_or_insert((span.x(spot.column, 80), spot.lane / 6), :clean)
       quality = worse(quality, track.quality)
@@ -103,7 +103,7 @@ test "on any terminal, shade, sand and rusty sand have no color in common on lev
   var meanings = List<(Color, Surface)>()
   for shown in moments_on(:pan) {
     left = field.left_edge(shown.snake, 80)
-    for x, cell in field_of(shown)[0][60..] {
+    for x, cell in field_of(shown, support)[0][60..] {
       place = shown.course.ground(left + 60 + x)
       if place.slope == 0 {
         meanings.push_unique((cell.rounded(support).background, place.surface))
@@ -117,7 +117,7 @@ test "on any terminal, shade, sand and rusty sand have no color in common on lev
 
 test "with 16 colors too, there's green on the snake exactly when a tap would be on the beat" {
   for shown in moments_on(:pan) {
-    has_green = field_of(shown).any(row => row.any(cell => {
+    has_green = field_of(shown, :ansi16).any(row => row.any(cell => {
       seen = cell.rounded(:ansi16)
       hue(seen.color) == :green or hue(seen.background) == :green
     }))

@@ -100,7 +100,7 @@ fn caption(name: Str, shown: Race) -> List<Run> {
 
 fn legend() -> List<Run> {
   [
-    colored("⠱⡀ on the beat   ", palette.sand),
+    colored("⠱⡀ on the beat   ", palette.clean_text()),
     colored("⠱⡀ off the beat   ", palette.off_beat),
     colored("⣷⡄ skid", palette.bad),
   ]

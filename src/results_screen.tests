@@ -127,6 +127,14 @@ test "the legend has the colors of the dots" {
     == [("⠱⡀ on the beat", :brown), ("⠱⡀ off the beat", :purple), ("⣷⡄ skid", :red)]
 }
 
+test "with 16 colors too, the legend has the colors of the dots" {
+  with palette.Colors = palette.TerminalColors { support: :ansi16 } {
+    var frame = Frame.new((1, 3))
+    for row, run in legend() { frame.put(0, row, "x", run.style) }
+    expect cells(frame).map(row => hue(row[0].rounded(:ansi16).color)) == [none, :purple, :red]
+  }
+}
+
 test "in twelve rows, the legend isn't written over the rival's trail" {
   var game = App.new(:ripples)
   game.play(9)
