@@ -47,3 +47,18 @@ test "a ragged rhythm gets across the first courses, but loses" {
 test "no course is won by keeping to one contact" {
   expect not beats_rival(play(each(Crossing.all), 6, 6, 1, only: each(Contact.all)))
 }
+
+// The tail of a resting snake ends up ahead of its head, so a later stop can leave it in the sun.
+test "a player who stops tapping as soon as the head is under a bush cools off completely" {
+  var race = Race.new(each(Crossing.saddle, Crossing.pan, Crossing.wall, Crossing.noon).course())
+  var rng = random.new(each(1..=10)), swing = 5
+  while race.outcome() is none and not (race.head_column() > 0 and race.is_head_in_shade()) {
+    is_due = race.ticks == 0 or race.snake.head == :swinging(swing)
+    if is_due { swing = 5 + rng.below(3) }
+    race.tick(if is_due { contact_for(coming_demand(race)) } else { none })
+  }
+
+  expect race.snake.heat() > 0
+  for _ in 0..150 { race.tick(none) }
+  expect race.outcome() is none and race.snake.heat() == 0
+}
