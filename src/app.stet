@@ -65,9 +65,15 @@ spec fn keeps_bests(before: App, after: App) -> Bool {
   }
 }
 
+// Nothing is carried over from the last race, or from the rival's demonstration.
+spec fn App.is_lined_up(self, crossing: Crossing) -> Bool {
+  @crossing == crossing and @race.is_at_start() and @tapped is none
+}
+
 // Leaves the current race for the list of courses.
 pub fn App.choose(edit self, crossing: Crossing) {
   claim keeps_bests(old self, self)
+  claim @is_lined_up(crossing) and @stage is :choosing
 
   if @is_new_best() { @bests[@crossing] = Frozen.of(@race) }
   self = App { ..App.new(crossing), bests: @bests }
@@ -76,6 +82,7 @@ pub fn App.choose(edit self, crossing: Crossing) {
 // Leaves the current race, and lines up for a new one.
 pub fn App.start(edit self, crossing: Crossing) {
   claim keeps_bests(old self, self)
+  claim @is_lined_up(crossing) and @stage is :racing
 
   @choose(crossing)
   @stage = :racing

@@ -43,7 +43,23 @@ pub type Race {
   pub readonly last_timing: Timing? = none,
 }
 
-pub fn Race.new(take course: Course) -> Race { Race { course } }
+pub fn Race.new(take course: Course) -> Race {
+  claim result.is_at_start()
+
+  Race { course }
+}
+
+// The whole snake lies cold in the first shade, with no time, tracks or taps to its name.
+pub spec fn Race.is_at_start(self) -> Bool {
+  @ticks == 0
+    and @trail.marks.is_empty()
+    and @tally == Tally {}
+    and @snake.head is :resting
+    and @snake.flow == 0
+    and every segment in @snake.segments {
+      segment.is_planted and segment.heat == 0 and column_at(segment.position) < 0
+    }
+}
 
 pub fn Race.time(self) -> Duration { tick_time * @ticks }
 
