@@ -8,6 +8,11 @@
 - **Which slope counts when the planted segments are on different ones?** The steepest. If a
   climb and a descent are equally steep, it's the one under the segment that's nearest the head.
 - **Can it slip on the way down a dune?** Yes, by the same rule, and it then slides forward.
+- **Must it be playable in fewer than 80 columns?** It runs, but lines are cut off at the right. The
+  heat gauge loses its number below about 75 columns and is gone at 51, and a bar that's cut off
+  looks fuller than it is. The other choice is to stack the gauges, at the cost of two rows.
+- **Must it be playable with no color?** It runs, and the beat gauge stands in for the green head.
+  But all tracks look alike, and rusty sand looks like any other. Those would need their own glyphs.
 
 ## Rules that must always hold
 1. Only the segments that touch the ground gain heat, and none does in the shade.
@@ -26,7 +31,8 @@
 - A tap while the head is down is early, and keeps it down for that key's length from then.
 - A tap on the beat adds one to the flow, up to four, and a miss takes two away. Lying down or
   sliding backward loses all of it.
-- A rest in the shade isn't a missed beat, but one in the sun is.
+- A rest with the head in the shade isn't a missed beat, wherever the tail lies. One with the head
+  in the sun is.
 - A planted segment heats faster while the snake slides, and on rusty sand.
 - The greater the lack of grip, the faster the slide, up to a column a tick at a lack of four.
 - The rival plays by the same rules, on sand of its own, and runs the same race every time.
