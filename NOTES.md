@@ -1,18 +1,15 @@
 # Notes
 
 ## Open questions about the spec
-- **How does a tap say how long its contact is?** A terminal doesn't report when a key is released,
-  so there's a key for each of three lengths.
-- **What if the player stops tapping?** A snake can't hover, so after about a second its head drops
-  and it lies down until the next tap. That's the only contact that a tap doesn't start.
-- **Which slope counts when the planted segments are on different ones?** The steepest. If a
-  climb and a descent are equally steep, it's the one under the segment that's nearest the head.
-- **Can it slip on the way down a dune?** Yes, by the same rule, and it then slides forward.
-- **Must it be playable in fewer than 80 columns?** It runs, but lines are cut off at the right. The
-  heat gauge loses its number below about 75 columns and is gone at 51, and a bar that's cut off
-  looks fuller than it is. The other choice is to stack the gauges, at the cost of two rows.
-- **Must it be playable with no color?** It runs, and the beat gauge stands in for the green head.
-  But all tracks look alike, and rusty sand looks like any other. Those would need their own glyphs.
+- **Does "keep green for the beat alone" reach beyond the sand?** I took it to be about the snake and
+  what lies around it, where only the head on the beat is green. The bushes, the band under `j`, the
+  gauges and the text keep their greens.
+- **Should a game pick up the bests that another saves while it's open?** It doesn't. It races what it
+  read when it opened and what it has set since, so it can say "Your best yet!" of a time that the
+  other game has beaten. The file keeps the faster.
+- **What should become of saved bests if a course or a rule of the race is ever changed?** A best is
+  saved as its taps, and raced again when the file is read. If it no longer arrived on its last tick,
+  the file would count as damaged. Such a change has to decide what to do with the old bests.
 
 ## Rules that must always hold
 1. Only the segments that touch the ground gain heat, and none does in the shade.
@@ -23,9 +20,15 @@
 5. My tap plants the head, and the patch passes down to the tail without changing.
 6. A race ends only when I reach the far shade or get too hot, and then I see my whole trail.
 7. Every course can be crossed, and its rival can be beaten.
+8. The same taps in the same ticks give the same race, trail, tallies and advice, at any pace, with
+   or without a ghost.
+9. A best is a whole crossing that I really raced, on that course at that pace, and its ghost repeats
+   it exactly.
+10. A saved best is never lost or made slower, whenever the game is stopped.
 
 ## Other rules that a player would notice
-- A tick is 70 ms, and a tap takes effect at the next one. If there are two, the later one counts.
+- A tap takes effect at the next tick. If there are two, the later one counts.
+- Changing the pace doesn't restart the demonstration. The pace isn't saved.
 - The clock starts at the first tap. A tap also ends a pause.
 - The beat is the fifth to seventh tick of a swing. The head lies down after the fourteenth.
 - A tap while the head is down is early, and keeps it down for that key's length from then.
@@ -35,8 +38,20 @@
   in the sun is.
 - A planted segment heats faster while the snake slides, and on rusty sand.
 - The greater the lack of grip, the faster the slide, up to a column a tick at a lack of four.
+- A tap doesn't say how long it's held, so each of the three lengths of contact has its own key.
+- The slope that counts is the steepest under a planted segment, or in a tie the one nearest the head.
+  The snake can slip on the way down too, and then slides forward.
 - The rival plays by the same rules, on sand of its own, and runs the same race every time.
-- Only a faster arrival replaces a best time. Bests last until the program ends, and nothing is saved.
+- Only a faster arrival replaces a best, and only that leads to a save. "Not saved" is shown on the
+  results of the race whose save failed, and quitting doesn't try again.
+- A save fails if the file has been damaged since the game opened, or if another game keeps it locked
+  for three seconds. The file is left as it is, and no folder is ever made for it.
+- An empty file is a damaged one.
+- The demonstration has no ghost. Where markers meet, mine hides the rival's, and both hide the ghost's.
+- A marker on the horizon stays in view where its dune is too high or too low to be seen.
+- The band marks descents of 11 and 12 as it does climbs. While it shows that mark in a race, the last
+  row explains it, in place of the three contacts.
+- In a sky of one or two rows, the dunes and bushes are drawn low enough to leave sky above them.
 - In the list of courses, `j` and `k` move as the arrows do, and Space starts as Enter does.
 - A terminal that's too short loses the sky first, and then the snake's tail. Its results lose the
   dunes first, then the legend, the advice and the keys, and only then a trail, the player's last.
