@@ -1,6 +1,8 @@
 // The state of the whole game. This module knows nothing about the terminal or the clock.
+import ./bests { Bests, Category }
 import ./crossings { Crossing }
 import ./head { Contact }
+import ./pace { Pace }
 import ./race { Race }
 import ./rival
 
@@ -12,22 +14,24 @@ pub type Stage = choosing | racing | paused | ending(ticks_left: Size) | results
 
 pub type App {
   pub readonly crossing: Crossing,
+  pub readonly pace: Pace = :full,
   pub readonly race: Race,
   pub readonly rival: Frozen<rival.Run>,
   pub readonly stage: Stage = :choosing,
   // A tap waits here for the next tick.
   tapped: Contact? = none,
-  // The fastest arrival on each course. The current race is added when it's left, so that its
-  // results can be set beside the best before it.
-  bests: Map<Crossing, Frozen<Race>> = Map(),
+  // The current race is added when it's left, so that its results can be set beside the best
+  // before it.
+  bests: Bests = Bests.new(),
 }
   // The player's race gives way to its ending and its results exactly when it's over.
   claim @stage is :choosing or (@stage is :ending(_) | :results) == (@race.outcome() is not none)
   claim if @stage is :ending(ticks_left) { ticks_left <= ending_ticks }
-  // The races that the results compare are all on the same course, and a best is always an arrival.
+  // The races that the results compare are all on the same course.
   claim @race.course == @crossing.course() and @rival.race.course == @crossing.course()
-  claim every crossing, best in @bests {
-    best.course == crossing.course() and best.outcome() == :arrived
+  // The pace changes only in the list of courses, so a race is run at one pace from start to end.
+  claim every method {
+    @pace == old @pace or (old @stage is :choosing and @stage is :choosing)
   }
 
 pub fn App.new(crossing: Crossing) -> App {
@@ -38,9 +42,14 @@ pub fn App.new(crossing: Crossing) -> App {
   }
 }
 
-pub fn App.best(self, crossing: Crossing) -> read Frozen<Race>? { @bests.get(crossing) }
+fn App.category(self) -> Category { Category { crossing: @crossing, pace: @pace } }
 
-// Whether the current race has arrived, and faster than any before it on this course.
+// Returns the course's best at the chosen pace.
+pub fn App.best(self, crossing: Crossing) -> read Frozen<Race>? {
+  @bests.races.get(Category { crossing, pace: @pace })
+}
+
+// Whether the current race has arrived, and faster than any before it on this course at this pace.
 pub fn App.is_new_best(self) -> Bool {
   if @stage is :choosing or @race.outcome() != :arrived { return false }
   best = @best(@crossing) else return true
@@ -50,17 +59,18 @@ pub fn App.is_new_best(self) -> Bool {
 // Whether `after` has the right bests for a player who has left the race in `before`. Only their
 // own faster arrival replaces one, and none is ever lost.
 spec fn keeps_bests(before: App, after: App) -> Bool {
-  every crossing: Crossing {
-    earlier = before.bests.get(crossing)
-    is_faster = crossing == before.crossing
+  every category: Category {
+    earlier = before.bests.races.get(category)
+    is_faster = category.crossing == before.crossing
+      and category.pace == before.pace
       and before.stage is :ending(_) | :results
       and before.race.outcome() == :arrived
       and not (earlier is some(best) and best.ticks <= before.race.ticks)
 
     if is_faster {
-      after.bests.get(crossing) is some(best) and identical(best.value, before.race)
+      after.bests.races.get(category) is some(best) and identical(best.value, before.race)
     } else {
-      identical(after.bests.get(crossing), earlier)
+      identical(after.bests.races.get(category), earlier)
     }
   }
 }
@@ -72,20 +82,27 @@ spec fn App.is_lined_up(self, crossing: Crossing) -> Bool {
 
 // Leaves the current race for the list of courses.
 pub fn App.choose(edit self, crossing: Crossing) {
-  claim keeps_bests(old self, self)
+  claim keeps_bests(old self, self) and @pace == old @pace
   claim @is_lined_up(crossing) and @stage is :choosing
 
-  if @is_new_best() { @bests[@crossing] = Frozen.of(@race) }
-  self = App { ..App.new(crossing), bests: @bests }
+  if @is_new_best() { @bests.put(@category(), @race) }
+  self = App { ..App.new(crossing), pace: @pace, bests: @bests }
 }
 
 // Leaves the current race, and lines up for a new one.
 pub fn App.start(edit self, crossing: Crossing) {
-  claim keeps_bests(old self, self)
+  claim keeps_bests(old self, self) and @pace == old @pace
   claim @is_lined_up(crossing) and @stage is :racing
 
   @choose(crossing)
   @stage = :racing
+}
+
+// This does nothing outside the list of courses.
+pub fn App.set_pace(edit self, pace: Pace) {
+  claim identical(self, if old @stage is :choosing { App { ..old self, pace } } else { old self })
+
+  if @stage is :choosing { @pace = pace }
 }
 
 pub fn App.toggle_pause(edit self) {
@@ -126,7 +143,7 @@ pub fn App.tick(edit self) {
     :paused | :results => identical(self, old self)
   }
 
-  claim identical(@bests, old @bests)
+  claim identical(@bests, old @bests) and @pace == old @pace and @crossing == old @crossing
 
   match @stage {
     :choosing if @race.outcome() is none => @race.tick(rival.tap(@race))

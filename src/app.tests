@@ -1,3 +1,5 @@
+import ./players { j_on_5, k_on_6 }
+
 // Plays to the results as the rival would, after lying in the first shade for `delay` ticks more.
 fn App.finish(edit self, delay: Int) {
   @tap(:short)
@@ -65,4 +67,19 @@ test "the demonstration goes round again, and is never taken for the player's be
 
   game.start(:ripples)
   expect game.best(:ripples) is none
+}
+
+test "each pace has its own best, and is compared with no other" {
+  var game = App.new(:ripples)
+  j_on_5.play(edit game)
+  game.choose(:ripples)
+  game.set_pace(:slow)
+  k_on_6.play(edit game)
+  expect game.is_new_best()
+
+  game.choose(:ripples)
+  for (pace, ticks) in [(Pace.slow, some(327)), (:steady, none), (:full, some(286))] {
+    game.set_pace(pace)
+    expect game.best(:ripples)?.ticks == ticks
+  }
 }

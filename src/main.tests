@@ -6,7 +6,7 @@ import extra/tui
 import ./crossings { Crossing }
 import ./frames { cells }
 import ./keys
-import ./race { Race, tick_time }
+import ./race { Race }
 import ./rival
 
 with Env = FakeEnv.new(),
@@ -25,21 +25,23 @@ test "q quits, and the terminal is put back" {
   expect Stdout.out.contains("quit")
 }
 
-test "a whole race is played in real time, and its results are shown" {
+test "a whole race is played in real time at each pace, and its results are shown" {
   run_as_written()
-  Stdin.after(10ms, "\r")
+  (lefts, tick_time) = each((0, 70ms), (1, 100ms), (2, 140ms))
+  Stdin.after(10ms, "\x1b[D".repeat(lefts) + "\r")
 
-  // Type the rival's taps, each halfway through the tick before it's due.
+  // Type the rival's taps, each halfway through the tick before it's due. The first tick was
+  // timed before the pace was changed.
   var rehearsal = Race.new(Crossing.ripples.course())
   while rehearsal.outcome() is none {
     if rival.tap(rehearsal) is some(contact) {
-      Stdin.after(rehearsal.time() + tick_time * 3 / 2, "{keys.letter(contact)}")
+      Stdin.after(70ms + tick_time * rehearsal.ticks + tick_time / 2, "{keys.letter(contact)}")
     }
 
     rehearsal.tick(rival.tap(rehearsal))
   }
 
-  Stdin.after(rehearsal.time() + 3s, "q")
+  Stdin.after(tick_time * rehearsal.ticks + 3s, "q")
   expect main() == 0
   expect Stdout.out.contains("A dead heat.")
 }

@@ -21,10 +21,16 @@ pub fn draw(edit frame: Frame, game: App) {
     lettering.put_line(edit frame, rules_top + line, [plain(rule)])
   }
 
-  lettering.put_keys(edit frame, [("↑ ↓", "choose"), ("enter", "race"), ("q", "quit")])
+  lettering.put_keys(edit frame, [
+    ("↑ ↓", "choose"),
+    ("← →", "pace"),
+    ("enter", "race"),
+    ("q", "quit"),
+  ])
 
   // This comes last, so that it's whole even if the terminal is too short for the rest.
   lettering.put_line(edit frame, 0, [bold("S I D E W I N D E R   C R O S S I N G", palette.sand)])
+  lettering.put_right(edit frame, 0, [faint("pace "), bold(game.pace.title)])
   for place, crossing in Crossing.all {
     lettering.put_line(edit frame, list_top + place, entry(game, crossing))
   }
@@ -32,7 +38,12 @@ pub fn draw(edit frame: Frame, game: App) {
 
 fn entry(game: App, crossing: Crossing) -> List<Run> {
   title = crossing.title.pad_end(17)
-  best = if game.best(crossing) is some(race) { "best {seconds(race.time())}" } else { "" }
+  best = if game.best(crossing) is some(race) {
+    "best {seconds(game.pace.time(race.ticks))}"
+  } else {
+    ""
+  }
+
   if crossing == game.crossing {
     [bold("> {title}", palette.good), plain(crossing.advice.pad_end(47)), bold(best, palette.sand)]
   } else {

@@ -6,8 +6,6 @@ import ./heat { max_heat }
 import ./snake { Snake, segment_count }
 import ./trail { Spot, Trail, shows_touch, touches }
 
-pub const tick_time = 70ms
-
 pub type Outcome = arrived | scorched
 
 pub data Tally {
@@ -60,8 +58,6 @@ pub spec fn Race.is_at_start(self) -> Bool {
       segment.is_planted and segment.heat == 0 and column_at(segment.position) < 0
     }
 }
-
-pub fn Race.time(self) -> Duration { tick_time * @ticks }
 
 pub fn Race.head_column(self) -> Int { column_at(@snake.segments[0].position) }
 

@@ -11,9 +11,9 @@ fn Race.stride(edit self, contact: Contact, swing: Int) {
 test "the clock waits for the first tap" {
   var race = Race.new(Course.new([sand(50)]))
   for _ in 0..20 { race.tick(none) }
-  expect race.time() == 0s and race.trail.marks.is_empty()
+  expect race.ticks == 0 and race.trail.marks.is_empty()
   race.stride(:medium, 6)
-  expect race.time() == 700ms
+  expect race.ticks == 10
 }
 
 test "a race is won once the whole snake is in the far shade, and then stands still" {

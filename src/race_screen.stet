@@ -40,11 +40,14 @@ pub fn draw(edit frame: Frame, game: App) {
 }
 
 fn draw_heading(edit frame: Frame, game: App) {
-  lettering.put_line(edit frame, 0, [bold(game.crossing.title, palette.sand)])
+  lettering.put_line(edit frame, 0, [
+    bold("{game.crossing.title}  ", palette.sand),
+    plain(game.pace.title),
+  ])
   lettering.put_right(edit frame, 0, [
-    bold(seconds(game.race.time())),
+    bold(seconds(game.pace.time(game.race.ticks))),
     faint("   rival ▽ "),
-    plain(seconds(game.rival.race.time())),
+    plain(seconds(game.pace.time(game.rival.race.ticks))),
   ])
 }
 

@@ -2,8 +2,9 @@
 import extra/tui { Frame, Run }
 import ./app { App }
 import ./lettering { bold, colored, faint, plain, seconds }
+import ./pace { Pace }
 import ./palette
-import ./race { Race, Tally, tick_time }
+import ./race { Race, Tally }
 import ./skyline
 import ./strip
 
@@ -12,6 +13,9 @@ const max_overview_rows = 3
 
 // For the legend, the advice and the keys.
 const max_footer_rows = 3
+
+// This is counted in ticks, so that the advice is the same at any pace.
+const few_backslides = 21
 
 pub fn draw(edit frame: Frame, game: App) {
   var names: List<Str> = ["This run"], races: List<Race> = [game.race]
@@ -38,13 +42,14 @@ pub fn draw(edit frame: Frame, game: App) {
 
   lettering.clear(edit frame)
   lettering.put_line(edit frame, 0, [
-    bold("{game.crossing.title}   ", palette.sand),
+    bold("{game.crossing.title}  ", palette.sand),
+    plain("{game.pace.title}   "),
     headline(game),
   ])
   skyline.draw_overview(edit frame, overview_top, overview_rows, game.race.course, span)
   for place, shown in races {
     top = strips_top + (place + 1) * pitch - rows
-    lettering.put_line(edit frame, top - 1, caption(names[place], shown))
+    lettering.put_line(edit frame, top - 1, caption(names[place], shown, game.pace))
     strip.draw(edit frame, top, rows, shown, span)
   }
 
@@ -70,7 +75,7 @@ fn draw_footer(edit frame: Frame, rows: Size, shown: Race) {
 
 fn headline(game: App) -> Run {
   if game.race.outcome() == :scorched { return bold("Scorched before the shade.", palette.bad) }
-  lead = game.rival.race.time() - game.race.time()
+  lead = game.pace.time(game.rival.race.ticks) - game.pace.time(game.race.ticks)
   record = if game.is_new_best() { " Your best yet!" } else { "" }
   if lead > 0s {
     return bold("You beat the rival by {seconds(lead)}.{record}", palette.good)
@@ -80,9 +85,9 @@ fn headline(game: App) -> Run {
   bold("Safe, but {seconds(0s - lead)} behind the rival.{record}", palette.caution)
 }
 
-fn caption(name: Str, shown: Race) -> List<Run> {
+fn caption(name: Str, shown: Race, pace: Pace) -> List<Run> {
   tally = shown.tally
-  time = if shown.outcome() == :arrived { seconds(shown.time()) } else { "scorched" }
+  time = if shown.outcome() == :arrived { seconds(pace.time(shown.ticks)) } else { "scorched" }
   rhythm = if tally.rhythm() is some(percent) { "{percent}%" } else { "-" }
   [
     bold(name.pad_end(11)),
@@ -94,7 +99,7 @@ fn caption(name: Str, shown: Race) -> List<Run> {
     faint("late "),
     plain("{tally.late}".pad_end(5)),
     faint("slipped "),
-    plain(seconds(tick_time * tally.slips)),
+    plain(seconds(pace.time(tally.slips))),
   ]
 }
 
@@ -125,7 +130,7 @@ fn advice_for(tally: Tally) -> Str {
     return "You're dragging. Tap as the head slows, before it stops."
   }
 
-  if tick_time * tally.backslides > 1500ms {
+  if tally.backslides > few_backslides {
     return "Grip takes two strides to build, so change to k or l before a climb."
   }
 
@@ -136,3 +141,5 @@ expect advice_for(Tally { early: 9, on_beat: 20, late: 2 }).contains("rushing")
 expect advice_for(Tally { early: 2, on_beat: 20, late: 9 }).contains("dragging")
 expect advice_for(Tally { on_beat: 20, slips: 40, backslides: 40 }).contains("before a climb")
 expect advice_for(Tally { on_beat: 20, late: 1, slips: 40, backslides: 4 }).contains("clean")
+expect advice_for(Tally { on_beat: 20, slips: 21, backslides: 21 }).contains("clean")
+expect advice_for(Tally { on_beat: 20, slips: 22, backslides: 22 }).contains("before a climb")

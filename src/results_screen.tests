@@ -1,5 +1,6 @@
 import ./frames { Cell, cells, hue }
 import ./head { Contact }
+import ./players { Player, k_on_6 }
 import ./rival
 
 // Races the first course to its results, with each tap `swing` ticks into a swing. It uses the
@@ -72,7 +73,7 @@ test "the headline says who won and by how much, and whether it's a best" {
   var game = App.new(:ripples), headlines = List<Text>()
   for swing in [8, 5, 6, 5, 7, 4] {
     game.play(swing)
-    headlines.push(lines_of(game)[0].trim_prefix("Morning Ripples   "))
+    headlines.push(lines_of(game)[0].trim_prefix("Morning Ripples  Full   "))
   }
 
   // The rival takes 20.79s, and these take 32.62s, 19.39s, 19.25s, 19.39s, 20.79s and 31.08s.
@@ -96,7 +97,7 @@ test "being scorched is no win, though it's over sooner than the rival's race" {
 
   expect game.race.ticks < game.rival.race.ticks
   lines = lines_of(game)
-  expect lines[0] == "Morning Ripples   Scorched before the shade."
+  expect lines[0] == "Morning Ripples  Full   Scorched before the shade."
   expect lines[22].starts_with("Contact soaks up heat.")
 }
 
@@ -157,7 +158,7 @@ test "however short the terminal, each trail is whole if there's a row for it an
   races = [game.race] + races + [game.rival.race]
   for height in 1..=30 {
     frame = frame_of(game, (80, height))
-    expect frame.text().starts_with(" Morning Ripples   You beat the rival")
+    expect frame.text().starts_with(" Morning Ripples  Full   You beat the rival")
 
     // The headline takes one row.
     for place, name in names.first_items((height - 1) / 2) {
@@ -166,4 +167,38 @@ test "however short the terminal, each trail is whole if there's a row for it an
       expect shown == trail_alone(races[place], 80, shown.size, strip.span_of(races))
     }
   }
+}
+
+fn results_at(pace: Pace, player: Player) -> App {
+  var game = App.new(:ripples)
+  game.set_pace(pace)
+  player.play(edit game)
+  game
+}
+
+test "every time in the results is real time at the race's pace" {
+  (pace, title, time, rival_time, behind) = each(
+    (Pace.full, "Full", "22.89s", "20.79s", "2.10s"),
+    (Pace.steady, "Steady", "32.70s", "29.70s", "3.00s"),
+    (Pace.slow, "Slow", "45.78s", "41.58s", "4.20s"),
+  )
+
+  game = results_at(pace, k_on_6)
+  lines = lines_of(game)
+  expect game.race.ticks == 327
+  expect lines[0]
+    == "Morning Ripples  {title}   Safe, but {behind} behind the rival. Your best yet!"
+  expect lines.any(line => line.starts_with("This run   {time}"))
+  expect lines.any(line => line.starts_with("Rival      {rival_time}"))
+}
+
+test "the same taps leave the same trail, tallies and advice at any pace" {
+  player = Player { contact: each(Contact.all), swing: each(4..=8) }
+  pace = each(Pace.slow, Pace.steady)
+  (full, slower) = (results_at(:full, player), results_at(pace, player))
+  expect trail_under(frame_of(slower), "This run") == trail_under(frame_of(full), "This run")
+  expect slower.race.tally == full.race.tally and lines_of(slower)[22] == lines_of(full)[22]
+
+  slipped = seconds(full.race.tally.slips * if pace is :slow { 140ms } else { 100ms })
+  expect lines_of(slower).any(line => line.starts_with("This run") and line.ends_with(" {slipped}"))
 }

@@ -1,11 +1,12 @@
 import random
 import ./crossings { Crossing }
+import ./pace { Pace }
 
 // Plays as a person might, by the contact that's hinted. Each tap comes between `earliest` and
 // `latest` ticks into the swing.
 fn play(crossing: Crossing, earliest: Int, latest: Int, seed: u64, only: Contact? = none) -> Race {
   var race = Race.new(crossing.course()), rng = random.new(seed), swing = earliest
-  while race.outcome() is none and race.time() < 5m {
+  while race.outcome() is none and Pace.full.time(race.ticks) < 5m {
     is_due = match race.snake.head {
       :planted(_) => false
       :swinging(ticks) =>

@@ -6,11 +6,10 @@ import ./keys
 import ./menu_screen
 import ./race_screen
 import ./results_screen
-import ./race { tick_time }
 
 // This runs again after every key or timer, so the state changes only inside a handler.
 pub fn show(edit game: App) {
-  if ui.every("tick", tick_time) { game.tick() }
+  if ui.every("tick", game.pace.tick_time) { game.tick() }
   ui.intercept_keys(event => event is :key(key, :plain) and press(edit game, key))
   if ui.is_pressed(:char('q')) or ui.is_pressed(:char('Q')) { ui.quit() }
   ui.canvas((edit frame) => match game.stage {
@@ -25,6 +24,8 @@ fn press(edit game: App, key: Key) -> Bool {
   match (game.stage, key) {
     (:choosing, :up | :char('k' | 'K')) => game.choose(game.crossing.after(-1))
     (:choosing, :down | :char('j' | 'J')) => game.choose(game.crossing.after(1))
+    (:choosing, :left) => game.set_pace(game.pace.slower())
+    (:choosing, :right) => game.set_pace(game.pace.faster())
     (:choosing, :enter | :char(' ')) => game.start(game.crossing)
     (:choosing, _) => return false
     (:results, :enter) => game.start(game.crossing.after(1))

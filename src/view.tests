@@ -1,9 +1,13 @@
 // A Session runs the view with no terminal.
 import extra/tui { Frame }
 import ./frames { cells, hue }
+import ./players { k_on_6 }
 import ./rival
+import ./race
 
 const escape = "\x1b"
+const left = "\x1b[D"
+const right = "\x1b[C"
 
 type Game { state: App, session: ui.Session }
 
@@ -26,7 +30,7 @@ fn Game.press(edit self, typed: Str) {
 
 fn Game.wait(edit self, ticks: Int) {
   for _ in 0..ticks {
-    @session.advance(tick_time)
+    @session.advance(@state.pace.tick_time)
     _ = @render()
   }
 }
@@ -205,13 +209,25 @@ test "every screen can be drawn at any size" {
   expect (frame.columns, frame.rows) == size
 }
 
-type Input = short | medium | long | pause | restart | enter | back | down | wait(Pause)
+type Input =
+  | short
+  | medium
+  | long
+  | pause
+  | restart
+  | enter
+  | back
+  | down
+  | slower
+  | faster
+  | wait(Pause)
+
 type Pause = Int where 0 <= it <= 12
 
 test "no keys take a best time away, or break a screen" (inputs: List<Input>) {
   var game = Game((30, 20))
   game.finish(delay: 30)
-  time = game.state.race.time()
+  ticks = game.state.race.ticks
   for input in inputs {
     match input {
       :short => game.press("j")
@@ -222,12 +238,15 @@ test "no keys take a best time away, or break a screen" (inputs: List<Input>) {
       :enter => game.press("\r")
       :back => game.press(escape)
       :down => game.press("\x1b[B")
-      :wait(ticks) => game.wait(ticks)
+      :slower => game.press(left)
+      :faster => game.press(right)
+      :wait(pause) => game.wait(pause)
     }
   }
 
   game.press(escape)
-  expect game.state.best(:ripples) is some(best) and best.time() <= time
+  game.press(right + right)
+  expect game.state.best(:ripples) is some(best) and best.ticks <= ticks
 }
 
 test "a short terminal still shows the head and the gauges" {
@@ -261,4 +280,57 @@ test "in sixteen rows, a pause doesn't hide the green head" {
   game.press("p")
   expect game.render().text().contains("Paused.")
   expect cells(game.render())[2].any(cell => hue(cell.color) == :green)
+}
+
+fn Game.heading(edit self) -> Text { "{@render().text().lines()[0].trim()}" }
+
+test "Left and Right change the pace in the list, stop at the ends, and do nothing elsewhere" {
+  var game = Game()
+  game.press(escape)
+  expect game.heading().ends_with("pace Full")
+  for (key, title) in [(right, "Full"), (left, "Steady"), (left, "Slow"), (left, "Slow")] {
+    game.press(key)
+    expect game.heading().ends_with("pace {title}")
+  }
+
+  game.press("\r" + right + "p" + right + "p")
+  expect game.heading().starts_with("Morning Ripples  Slow ")
+  game.finish()
+  game.press(right)
+  expect game.heading().starts_with("Morning Ripples  Slow ")
+  game.press("\r")
+  expect game.heading().starts_with("The Saddle  Slow ")
+
+  game.press(escape)
+  for title in ["Steady", "Full"] {
+    game.press(right)
+    expect game.heading().ends_with("pace {title}")
+  }
+}
+
+test "the demonstration runs at the chosen pace" {
+  (lefts, ticks) = each((0, 20), (1, 14), (2, 10))
+  var game = Game()
+  game.press(escape)
+  game.press(left.repeat(lefts))
+  for _ in 0..140 {
+    game.session.advance(10ms)
+    _ = game.render()
+  }
+
+  expect game.state.race.ticks == ticks
+}
+
+test "the race and the list show real times, and the list only the chosen pace's bests" {
+  var game = Game()
+  game.press(escape)
+  game.press(left + "\rk")
+  game.wait(5)
+  expect game.heading().ends_with(" 0.50s   rival ▽ 29.70s")
+
+  k_on_6.play(edit game.state)
+  game.press(escape)
+  expect game.render().text().lines()[1].contains("best 32.70s")
+  game.press(each(left, right))
+  expect not game.render().text().contains("best")
 }

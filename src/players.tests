@@ -1,0 +1,28 @@
+// Simulated players, for tests.
+import ./app { App }
+import ./head { Contact }
+import ./race { Race }
+
+// Sets off with `contact`, and taps it again whenever the head has swung for `swing` ticks.
+pub data Player { contact: Contact, swing: Int }
+
+// On Morning Ripples, these arrive after 286, 327 and 347 ticks.
+pub const j_on_5 = Player { contact: :short, swing: 5 }
+pub const k_on_6 = Player { contact: :medium, swing: 6 }
+pub const k_on_7 = Player { contact: :medium, swing: 7 }
+
+pub fn Player.tap(self, current: Race) -> Contact? {
+  if current.ticks == 0 or current.snake.head == :swinging(@swing) { @contact } else { none }
+}
+
+// Plays one tick.
+pub fn Player.step(self, edit game: App) {
+  if @tap(game.race) is some(contact) { game.tap(contact) }
+  game.tick()
+}
+
+// Starts the chosen course, and plays to its results.
+pub fn Player.play(self, edit game: App) {
+  game.start(game.crossing)
+  while game.stage is not :results { @step(edit game) }
+}
