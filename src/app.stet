@@ -1,6 +1,7 @@
 // The state of the whole game. This module knows nothing about the terminal or the clock.
 import ./bests { Bests, Category }
 import ./crossings { Crossing }
+import ./ghost { Ghost }
 import ./head { Contact }
 import ./pace { Pace }
 import ./race { Race }
@@ -17,6 +18,7 @@ pub type App {
   pub readonly pace: Pace = :full,
   pub readonly race: Race,
   pub readonly rival: Frozen<rival.Run>,
+  pub readonly ghost: Ghost? = none,
   pub readonly stage: Stage = :choosing,
   // A tap waits here for the next tick.
   tapped: Contact? = none,
@@ -29,6 +31,18 @@ pub type App {
   claim if @stage is :ending(ticks_left) { ticks_left <= ending_ticks }
   // The races that the results compare are all on the same course.
   claim @race.course == @crossing.course() and @rival.race.course == @crossing.course()
+  // The player's race has a ghost exactly if there's a best. It's that best's, and is as many ticks
+  // in as the player, until it finishes.
+  claim if @ghost is some(ghost) {
+    @stage is not :choosing
+      and identical(
+        @bests.races.get(Category { crossing: @crossing, pace: @pace }),
+        some(ghost.best),
+      )
+      and ghost.ticks == min(@race.ticks, ghost.best.ticks)
+  } else {
+    @stage is :choosing or not @bests.races.has(Category { crossing: @crossing, pace: @pace })
+  }
   // The pace changes only in the list of courses, so a race is run at one pace from start to end.
   claim every method {
     @pace == old @pace or (old @stage is :choosing and @stage is :choosing)
@@ -95,6 +109,7 @@ pub fn App.start(edit self, crossing: Crossing) {
   claim @is_lined_up(crossing) and @stage is :racing
 
   @choose(crossing)
+  @ghost = @best(crossing).map(best => Ghost.new(best))
   @stage = :racing
 }
 
@@ -150,6 +165,7 @@ pub fn App.tick(edit self) {
     :choosing => @race = Race.new(@crossing.course())
     :racing => {
       @race.tick(@tapped.take())
+      if @race.ticks > 0 and edit @ghost is some(ghost) { ghost.tick() }
       if @race.outcome() is not none { @stage = :ending(ending_ticks) }
     }
     :ending(0) => @stage = :results

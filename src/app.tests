@@ -1,4 +1,5 @@
-import ./players { j_on_5, k_on_6 }
+import ./players { j_on_5, k_on_6, k_on_7 }
+import ./snake { Snake }
 
 // Plays to the results as the rival would, after lying in the first shade for `delay` ticks more.
 fn App.finish(edit self, delay: Int) {
@@ -82,4 +83,69 @@ test "each pace has its own best, and is compared with no other" {
     game.set_pace(pace)
     expect game.best(:ripples)?.ticks == ticks
   }
+}
+
+test "there's a ghost only in the player's race, and only of that course's best at that pace" {
+  var game = App.new(:ripples)
+  k_on_6.play(edit game)
+  expect game.ghost is none
+  game.start(:ripples)
+  expect game.ghost?.best.ticks == 327
+  game.choose(:ripples)
+  expect game.ghost is none
+  game.start(:saddle)
+  expect game.ghost is none
+
+  game.choose(:ripples)
+  game.set_pace(:steady)
+  game.start(:ripples)
+  expect game.ghost is none
+}
+
+test "the ghost waits for the first tap, repeats the best, stands in a pause and stays at the end" {
+  var game = App.new(:ripples), snakes: List<Snake> = [Snake.new()]
+  game.start(:ripples)
+  while game.stage is :racing {
+    k_on_6.step(edit game)
+    snakes.push(game.race.snake)
+  }
+
+  game.start(:ripples)
+  for _ in 0..9 { game.tick() }
+  (player, ticks) = each((k_on_7, 347), (k_on_6, 327), (j_on_5, 286))
+  while game.stage is not :results {
+    if game.race.ticks == 160 {
+      game.toggle_pause()
+      for _ in 0..9 { game.tick() }
+      game.toggle_pause()
+    }
+
+    expect game.ghost?.snake == snakes[min(game.race.ticks, 327)]
+    player.step(edit game)
+  }
+
+  expect game.race.ticks == ticks and game.is_new_best() == (ticks < 327)
+  game.start(:ripples)
+  expect game.ghost?.best.ticks == min(ticks, 327)
+}
+
+test "the same taps give the same race at any pace, with or without a ghost" (
+  taps: List<Contact?>,
+) {
+  var alone = App.new(:ripples), haunted = App.new(:ripples)
+  alone.start(:ripples)
+  haunted.set_pace(:slow)
+  j_on_5.play(edit haunted)
+  haunted.start(:ripples)
+  for tap in taps {
+    if tap is some(contact) {
+      alone.tap(contact)
+      haunted.tap(contact)
+    }
+
+    alone.tick()
+    haunted.tick()
+  }
+
+  expect haunted.race == alone.race
 }

@@ -39,6 +39,15 @@ pub type Race {
   pub readonly ticks: Size = 0,
   pub readonly tally: Tally = Tally {},
   pub readonly last_timing: Timing? = none,
+  // What was tapped in each tick, which is all that it takes to run the race again.
+  pub readonly taps: List<Contact?> = [],
+}
+  claim @taps.size == @ticks and @snake == snake_after(@course, @taps)
+
+// The snake after a tick for each of these taps.
+pub spec fn snake_after(course: Course, taps: [Contact?]) -> Snake {
+  if taps.size == 0 { return Snake.new() }
+  snake_after(course, taps[..taps.size - 1]).stepped(course, taps[taps.size - 1])
 }
 
 pub fn Race.new(take course: Course) -> Race {
@@ -96,6 +105,7 @@ spec fn one_if(happened: Bool) -> Int {
 pub fn Race.tick(edit self, tap: Contact?) {
   spec is_on = (old self).outcome() is none and (old @ticks > 0 or tap is not none)
   claim if is_on { @ticks == old @ticks + 1 } else { identical(self, old self) }
+  claim if is_on { @taps == old @taps + [tap] }
   claim if is_on and tap is not none { @snake.segments[0].is_planted }
 
   // The snake takes one step, with this tap, so all that's proved of a step holds in a race.
@@ -159,6 +169,7 @@ pub fn Race.tick(edit self, tap: Contact?) {
   @trail.press(@snake.segments, is_slipping)
   if is_slipping { @tally.slips += 1 }
   if @snake.footing.slide() < 0 { @tally.backslides += 1 }
+  @taps.push(tap)
   @ticks += 1
 }
 
