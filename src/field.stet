@@ -77,7 +77,7 @@ table thickness(lane: Int) -> Int {
 // Planted segments are dark and lifted ones are pale, and both redden with heat.
 fn skin(segment: Segment, lane: Int) -> Rgb {
   heat = segment.heat * 100 / max_heat
-  if segment.is_planted { return rgb(34, 44, 30).toward(rgb(170, 0, 0), heat) }
+  if segment.is_planted { return rgb(34, 32, 40).toward(rgb(170, 0, 0), heat) }
 
   // Its bands line up with the rows of cells.
   pale = if (lane + 1) / 2 % 2 == 0 { rgb(255, 255, 244) } else { palette.band() }

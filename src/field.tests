@@ -1,5 +1,6 @@
+import colors { ColorSupport }
 import ./course { sand }
-import ./frames { Cell, Hue, cells, hue }
+import ./frames { Cell, Hue, cells, hue, is_greenish, seen }
 import ./head { Contact }
 import ./trail { Quality }
 
@@ -97,4 +98,26 @@ test "planted segments are darker than lifted ones, and both redden with heat" {
   expect planted.red < lifted.red and planted.green < lifted.green and planted.blue < lifted.blue
   scorched = Segment { position: 0, is_planted: each(true, false), heat: max_heat }
   expect hue(skin(scorched, lane).color()) == :red
+}
+
+const supports: [ColorSupport; 3] = [:ansi16, :ansi256, :true_color]
+
+// Returns every color that a terminal shows for a planted or a lifted segment, at any heat.
+fn skins(is_planted: Bool, support: ColorSupport) -> List<colors.Color> {
+  var found = List<colors.Color>()
+  with palette.Colors = palette.TerminalColors { support } {
+    for heat in 0..=max_heat by 10 {
+      for lane in 0..4 {
+        found.push_unique(
+          seen(skin(Segment { position: 0, is_planted, heat }, lane).color(), support)
+        )
+      }
+    }
+  }
+
+  found
+}
+
+test "on any terminal and at any heat, the body has no tinge of green" {
+  expect skins(each(true, false), each(supports)).filter(is_greenish) == []
 }

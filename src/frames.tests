@@ -39,3 +39,58 @@ pub fn hue(color: Color) -> Hue? {
   if red > green + 80 and green < blue + 40 { return :red }
   if red > green > blue { :brown } else { none }
 }
+
+// The 16 colors, as xterm shows them.
+const ansi_colors: [(Int, Int, Int); 16] = [
+  (0, 0, 0),
+  (205, 0, 0),
+  (0, 205, 0),
+  (205, 205, 0),
+  (0, 0, 238),
+  (205, 0, 205),
+  (0, 205, 205),
+  (229, 229, 229),
+  (127, 127, 127),
+  (255, 0, 0),
+  (0, 255, 0),
+  (255, 255, 0),
+  (92, 92, 255),
+  (255, 0, 255),
+  (0, 255, 255),
+  (255, 255, 255),
+]
+
+// Returns the red, green and blue that a terminal with only these colors shows for `color`.
+pub fn seen(color: Color, support: ColorSupport) -> colors.Color {
+  (red, green, blue) = match Cell { glyph: ' ', color, background: color }.rounded(support).color {
+    :rgb(r, g, b) => (Int(r), Int(g), Int(b))
+    :numbered(number) => numbered_color(number)
+    :black => ansi_colors[0]
+    :red => ansi_colors[1]
+    :green => ansi_colors[2]
+    :yellow => ansi_colors[3]
+    :blue => ansi_colors[4]
+    :magenta => ansi_colors[5]
+    :cyan => ansi_colors[6]
+    :white => ansi_colors[7]
+    :usual => panic("the game chooses every color")
+  }
+
+  colors.rgb(u8(red), u8(green), u8(blue))
+}
+
+fn numbered_color(number: Int) -> (Int, Int, Int) {
+  if number < 16 { return ansi_colors[number] }
+  if number >= 232 {
+    gray = 8 + 10 * (number - 232)
+    return (gray, gray, gray)
+  }
+
+  levels = [0, 95, 135, 175, 215, 255]
+  (levels[(number - 16) / 36], levels[(number - 16) / 6 % 6], levels[(number - 16) % 6])
+}
+
+// This is stricter than `hue`, and finds even a dull or a dark green.
+pub fn is_greenish(color: colors.Color) -> Bool {
+  color.green() > color.red() and color.green() > color.blue()
+}

@@ -91,5 +91,5 @@ pub fn clean_text() -> Rgb {
 
 // The bands on a lifted segment, which mustn't be taken for the green of the beat.
 pub fn band() -> Rgb {
-  if Colors.has_only_16() { rgb(190, 190, 190) } else { rgb(96, 150, 112) }
+  if Colors.has_only_16() { rgb(190, 190, 190) } else { rgb(215, 195, 225) }
 }
