@@ -80,6 +80,6 @@ fn skin(segment: Segment, lane: Int) -> Rgb {
   if segment.is_planted { return rgb(34, 32, 40).toward(rgb(170, 0, 0), heat) }
 
   // Its bands line up with the rows of cells.
-  pale = if (lane + 1) / 2 % 2 == 0 { rgb(255, 255, 244) } else { palette.band() }
-  pale.toward(rgb(255, 72, 40), heat)
+  pale = if (lane + 1) / 2 % 2 == 0 { palette.white } else { palette.band() }
+  palette.flushed(pale, heat)
 }

@@ -1,6 +1,7 @@
 import colors { ColorSupport }
 import ./course { sand }
-import ./frames { Cell, Hue, cells, hue, is_greenish, seen }
+import ./crossings { Crossing }
+import ./frames { Cell, Hue, cells, difference, hue, is_greenish, seen }
 import ./head { Contact }
 import ./trail { Quality }
 
@@ -120,4 +121,26 @@ fn skins(is_planted: Bool, support: ColorSupport) -> List<colors.Color> {
 
 test "on any terminal and at any heat, the body has no tinge of green" {
   expect skins(each(true, false), each(supports)).filter(is_greenish) == []
+}
+
+// Returns every color that a terminal shows for bare ground, on any course.
+fn grounds(support: ColorSupport) -> List<colors.Color> {
+  var painted = List<Rgb>()
+  with palette.Colors = palette.TerminalColors { support } {
+    for ground in Crossing.all.map(crossing => crossing.course()) {
+      for column in -30..ground.length() { painted.push_unique(sand_at(ground, column, 0)) }
+    }
+  }
+
+  painted.map(color => seen(color.color(), support))
+}
+
+fn least_difference(these: [colors.Color], those: [colors.Color]) -> F64 {
+  differences = these.flat_map(a => those.map(b => difference(a, b)))
+  differences.min_by(amount => amount) else panic("there's nothing to compare")
+}
+
+test "on any terminal and at any heat, a lifted segment stands out from every slope" {
+  support = each(supports)
+  expect least_difference(skins(is_planted: false, support), grounds(support)) > 8.0
 }

@@ -94,3 +94,9 @@ fn numbered_color(number: Int) -> (Int, Int, Int) {
 pub fn is_greenish(color: colors.Color) -> Bool {
   color.green() > color.red() and color.green() > color.blue()
 }
+
+// Returns how different two colors look, where black and white are 100 apart.
+pub fn difference(a: colors.Color, b: colors.Color) -> F64 {
+  (from, to) = (a.to_oklab(), b.to_oklab())
+  100.0 * ((from.0 - to.0).powi(2) + (from.1 - to.1).powi(2) + (from.2 - to.2).powi(2)).sqrt()
+}

@@ -91,5 +91,17 @@ pub fn clean_text() -> Rgb {
 
 // The bands on a lifted segment, which mustn't be taken for the green of the beat.
 pub fn band() -> Rgb {
-  if Colors.has_only_16() { rgb(190, 190, 190) } else { rgb(215, 195, 225) }
+  if Colors.has_only_16() { rgb(190, 190, 190) } else { rgb(215, 186, 226) }
+}
+
+// Returns a lifted segment's color at this percent of full heat. It reddens by way of pink, since
+// the straight way from pale to red passes through the colors of the sand.
+pub fn flushed(pale: Rgb, heat: Int) -> Rgb {
+  (pink, pink_heat, red) = (rgb(255, 130, 215), 40, rgb(255, 20, 30))
+  if Colors.has_only_16() {
+    return if heat < 50 { pale } else { red }
+  }
+
+  if heat < pink_heat { return pale.toward(pink, heat * 100 / pink_heat) }
+  pink.toward(red, (heat - pink_heat) * 100 / (100 - pink_heat))
 }
