@@ -1,4 +1,4 @@
-// The sand from above, with the snake and its tracks.
+// The sand from above, with the snake, its tracks and its ghost.
 import extra/tui { Frame }
 import ./course { Course, column_at }
 import ./heat { max_heat }
@@ -14,13 +14,18 @@ pub const rows = segment_count / 2 + 1
 // Returns the column of the course that's at the left of the screen.
 pub fn left_edge(body: Snake, width: Size) -> Int { body.middle_column() - width * 2 / 5 }
 
-pub fn draw(edit frame: Frame, top: Int, current: Race) {
+pub fn draw(edit frame: Frame, top: Int, current: Race, ghost: Snake? = none) {
   left = left_edge(current.snake, frame.columns)
   var picture = Picture.new(frame.columns, rows, (x, y) => sand_at(current.course, left + x, y / 2))
+  if ghost is some(body) { draw_ghost(edit picture, body, left) }
   for lane in 0..segment_count {
     for x in 0..picture.width {
       mark = current.trail.marks.get(Spot { lane, column: left + x }) else continue
-      picture.ink(x, lane + 1, palette.mark(mark.quality), palette.mark_strength(mark.depth))
+
+      // A track takes its color from the sand, even where it hides the ghost.
+      sand = sand_at(current.course, left + x, (lane + 1) / 2)
+      color = sand.toward(palette.mark(mark.quality), palette.mark_strength(mark.depth))
+      picture.ink(x, lane + 1, color)
     }
   }
 
@@ -50,8 +55,6 @@ fn draw_snake(edit picture: Picture, body: Snake, left: Int) {
   }
 
   for lane, segment in body.segments {
-    x = column_at(segment.position) - left - thickness(lane) / 2
-
     // The head lights up while a tap would be on the beat.
     color = if lane < 2 and body.head.timing() is :on_beat {
       palette.good
@@ -59,12 +62,28 @@ fn draw_snake(edit picture: Picture, body: Snake, left: Int) {
       skin(segment, lane)
     }
 
-    for offset in 0..thickness(lane) { picture.ink(x + offset, lane + 1, color) }
+    draw_segment(edit picture, segment, lane, left, color)
   }
 
-  // The horns over its eyes.
+  draw_horns(edit picture, body, left, rgb(48, 34, 22))
+}
+
+// It has the snake's shape in one flat color, and casts no shadow.
+fn draw_ghost(edit picture: Picture, body: Snake, left: Int) {
+  color = palette.ghost()
+  for lane, segment in body.segments { draw_segment(edit picture, segment, lane, left, color) }
+  draw_horns(edit picture, body, left, color)
+}
+
+fn draw_segment(edit picture: Picture, segment: Segment, lane: Int, left: Int, color: Rgb) {
+  x = column_at(segment.position) - left - thickness(lane) / 2
+  for offset in 0..thickness(lane) { picture.ink(x + offset, lane + 1, color) }
+}
+
+// The horns over its eyes.
+fn draw_horns(edit picture: Picture, body: Snake, left: Int, color: Rgb) {
   head_x = column_at(body.segments[0].position) - left
-  for side in [-2, 1] { picture.ink(head_x + side, 0, rgb(48, 34, 22)) }
+  for side in [-2, 1] { picture.ink(head_x + side, 0, color) }
 }
 
 table thickness(lane: Int) -> Int {

@@ -1,4 +1,5 @@
 import colors { ColorSupport }
+import extra/tui { Color }
 import ./course { sand }
 import ./crossings { Crossing }
 import ./frames { Cell, Hue, cells, difference, hue, is_greenish, seen }
@@ -143,4 +144,52 @@ fn least_difference(these: [colors.Color], those: [colors.Color]) -> F64 {
 test "on any terminal and at any heat, a lifted segment stands out from every slope" {
   support = each(supports)
   expect least_difference(skins(is_planted: false, support), grounds(support)) > 8.0
+}
+
+test "on any terminal, the ghost is pale, isn't green, and is unlike the snake, ground and tracks" {
+  support = each(supports)
+  var others = skins(is_planted: true, support) + skins(is_planted: false, support)
+  others.append(grounds(support))
+  with palette.Colors = palette.TerminalColors { support } {
+    others.push(seen(palette.good.color(), support))
+    for quality in Quality.all { others.push(seen(palette.mark(quality).color(), support)) }
+    ghost = seen(palette.ghost().color(), support)
+    expect ghost.to_oklab().0 > 0.8 and not is_greenish(ghost)
+    expect least_difference([ghost], others) > 10.0
+  }
+}
+
+fn pixel(screen: [List<Cell>], x: Int, y: Int) -> Color {
+  cell = screen[y / 2][x]
+  is_ink = cell.glyph == '█' or cell.glyph == if y % 2 == 0 { '▀' } else { '▄' }
+  if is_ink { cell.color } else { cell.background }
+}
+
+fn covers(body: Snake, spot: Spot) -> Bool {
+  first = column_at(body.segments[spot.lane].position) - thickness(spot.lane) / 2
+  first <= spot.column < first + thickness(spot.lane)
+}
+
+test "the ghost is drawn where it lies and nowhere else, beneath the snake and its tracks" {
+  current = race_after(100, :medium)
+  ghost = race_after(each(85..=115), :medium).snake
+  var frame = Frame.new((80, rows))
+  draw(edit frame, 0, current, ghost)
+  (alone, haunted) = (cells(frame_of(current)), cells(frame))
+
+  // The player's shadow may fall on it.
+  pale = [palette.ghost().color(), palette.ghost().toward(palette.black, 30).color()]
+  for lane in 0..24 {
+    for x in 0..80 {
+      spot = Spot { lane, column: left_edge(current.snake, 80) + x }
+      shown = pixel(haunted, x, lane + 1)
+      if covers(current.snake, spot) or current.trail.marks.has(spot) {
+        expect shown == pixel(alone, x, lane + 1)
+      } else {
+        expect pale.has(shown) == covers(ghost, spot)
+      }
+    }
+  }
+
+  expect (haunted == alone) == (ghost == current.snake)
 }

@@ -51,9 +51,9 @@ fn Picture.index(self, x: Int, y: Int) -> Int? {
 }
 
 // This and the other ways to draw leave out what's beyond the edge.
-pub fn Picture.ink(edit self, x: Int, y: Int, color: Rgb, percent: Int = 100) {
+pub fn Picture.ink(edit self, x: Int, y: Int, color: Rgb) {
   at = @index(x, y) else return
-  @pixels[at] = Pixel { color: @pixels[at].color.toward(color, percent), is_ink: true }
+  @pixels[at] = Pixel { color, is_ink: true }
 }
 
 pub fn Picture.tint(edit self, x: Int, y: Int, color: Rgb, percent: Int) {

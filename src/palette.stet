@@ -89,6 +89,12 @@ pub fn clean_text() -> Rgb {
   if Colors.has_only_16() { faint } else { sand }
 }
 
+// A pale blue, which is unlike any ground, any track and any part of the player's snake. Of 16
+// colors, it's bright cyan.
+pub fn ghost() -> Rgb {
+  if Colors.has_only_16() { rgb(85, 255, 255) } else { rgb(135, 215, 255) }
+}
+
 // The bands on a lifted segment, which mustn't be taken for the green of the beat.
 pub fn band() -> Rgb {
   if Colors.has_only_16() { rgb(190, 190, 190) } else { rgb(215, 186, 226) }

@@ -1,8 +1,8 @@
 // The screen during a race.
-import extra/tui { Frame }
+import extra/tui { Frame, Run }
 import ./app { App }
 import ./gauges
-import ./lettering { bold, faint, plain, seconds }
+import ./lettering { bold, colored, faint, plain, seconds }
 import ./palette
 import ./scene
 import ./skyline { Marker }
@@ -12,14 +12,10 @@ const sky_top = 2
 
 pub fn draw(edit frame: Frame, game: App) {
   gauges_top = frame.rows - 1 - gauges.rows
-  markers = [
-    Marker { column: game.rival.column_after(game.race.ticks), glyph: '▽' },
-    Marker { column: game.race.snake.middle_column(), glyph: '▼' },
-  ]
-
+  markers = markers_of(game)
   lettering.clear(edit frame)
   skyline.draw_progress(edit frame, progress_row, game.race.course, markers)
-  scene.draw(edit frame, sky_top, gauges_top, game.race, markers)
+  scene.draw(edit frame, sky_top, gauges_top, game.race, markers, game.ghost?.snake)
   gauges.draw(edit frame, gauges_top, game.race)
   draw_heading(edit frame, game)
   lettering.put_keys(edit frame, [
@@ -39,16 +35,32 @@ pub fn draw(edit frame: Frame, game: App) {
   }
 }
 
+// Where two meet, the later one hides the earlier.
+fn markers_of(game: App) -> List<Marker> {
+  var markers = List<Marker>()
+  if game.ghost is some(ghost) {
+    markers.push(Marker { column: ghost.snake.middle_column(), glyph: '○' })
+  }
+
+  markers.push(Marker { column: game.rival.column_after(game.race.ticks), glyph: '▽' })
+  markers.push(Marker { column: game.race.snake.middle_column(), glyph: '▼' })
+  markers
+}
+
 fn draw_heading(edit frame: Frame, game: App) {
   lettering.put_line(edit frame, 0, [
     bold("{game.crossing.title}  ", palette.sand),
     plain(game.pace.title),
   ])
-  lettering.put_right(edit frame, 0, [
-    bold(seconds(game.pace.time(game.race.ticks))),
-    faint("   rival ▽ "),
-    plain(seconds(game.pace.time(game.rival.race.ticks))),
-  ])
+
+  var times: List<Run> = [bold(seconds(game.pace.time(game.race.ticks)))]
+  if game.ghost is some(ghost) {
+    best_time = seconds(game.pace.time(ghost.best.ticks))
+    times.extend([faint("   ghost ○ "), colored(best_time, palette.ghost())])
+  }
+
+  times.extend([faint("   rival ▽ "), plain(seconds(game.pace.time(game.rival.race.ticks)))])
+  lettering.put_right(edit frame, 0, times)
 }
 
 fn notice(game: App) -> Str? {

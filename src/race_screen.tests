@@ -1,5 +1,6 @@
 import ./field
 import ./frames { cells }
+import ./players { j_on_5, k_on_6, k_on_7 }
 import ./rival
 
 // Returns a race on The Saddle after the rival's taps have brought the head to `column`.
@@ -94,4 +95,32 @@ test "at any height, a notice is shown whole, and covers none of the snake or it
     top = max(end - field.rows, 2)
     expect cells(frame)[top..end] == cells(sand)[..end - top]
   }
+}
+
+test "the ghost has a time in the heading, a marker on the map and the horizon, and a body" {
+  var game = App.new(:ripples)
+  game.set_pace(:steady)
+  k_on_6.play(edit game)
+  expect not lines_of(game).any(line => line.contains("○"))
+
+  game.start(:ripples)
+  (player, is_ahead) = each((k_on_7, true), (j_on_5, false))
+  while game.race.ticks < 100 { player.step(edit game) }
+  lines = lines_of(game)
+  expect lines[0].ends_with(" 10.00s   ghost ○ 32.70s   rival ▽ 29.70s")
+  expect (column_of('○', lines[1..2]) > column_of('▼', lines[1..2])) == is_ahead
+
+  // The view follows the player.
+  lead = (game.ghost?.snake.middle_column() else 0) - game.race.snake.middle_column()
+  expect column_of('▼', lines[2..7]) == 32 and column_of('○', lines[2..7]) == 32 + lead
+
+  var frame = Frame.new((80, 24)), sand = Frame.new((80, field.rows))
+  draw(edit frame, game)
+  field.draw(edit sand, 0, game.race, game.ghost?.snake)
+  expect cells(frame)[7..20] == cells(sand)
+  expect cells(sand).any(row => row.any(cell => cell.color == palette.ghost().color()))
+}
+
+fn column_of(glyph: Char, lines: [Text]) -> Int {
+  lines.filter_map(line => line.char_list().find(glyph)).first() else panic("there's no {glyph}")
 }

@@ -37,15 +37,18 @@ pub fn Horizon.draw(self, edit frame: Frame, ground: Course, markers: [Marker]) 
     level = min(@rows * 3, 32) + rise.floor_div(height_per_eighth)
     first_clear_row = level.ceil_div(8)
     marker = markers.last_where(marker => marker.column == column)
+
+    // A marker stays in view even if its dune doesn't.
+    marker_row = max(min(first_clear_row, @rows - 1), 0)
     has_bush = place.surface is :shade and marker is none
     for up in 0..@rows {
       sky = @sky(x - frame.columns * 5 / 6, up)
-      (glyph, style): (Text, Style) = if up != first_clear_row {
+      (glyph, style): (Text, Style) = if up == marker_row and marker is some(found) {
+        ("{found.glyph}", palette.panel.on(sky))
+      } else if up != first_clear_row {
         // A bush grows straight out of the dune, with no sky beneath it.
         backdrop = if has_bush and up < first_clear_row { leaves } else { sky }
         (rising_block(level - up * 8), dune.on(backdrop))
-      } else if marker is some(found) {
-        ("{found.glyph}", palette.panel.on(sky))
       } else {
         (if has_bush { bush_outline[column.floor_mod(7)] } else { " " }, leaves.on(sky))
       }

@@ -23,3 +23,11 @@ test "the snakes move along the course's row" {
   draw_progress(edit frame, 0, Course.new([sand(100)]), markers)
   expect lines(frame) == ["a▁▁▁▁▁▁▁▁▁▁▁b▁▁▁"]
 }
+
+test "a marker stays in view above a climb and below a descent" {
+  var frame = Frame.new((80, 5))
+  markers = [Marker { column: 0, glyph: 'a' }, Marker { column: 79, glyph: 'b' }]
+  horizon = Horizon { top: 0, rows: 5, left: 0, focus: 32 }
+  horizon.draw(edit frame, Course.new([sand(80, 12)]), markers)
+  expect lines(frame)[4].starts_with("a") and lines(frame)[0].ends_with("b")
+}
