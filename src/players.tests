@@ -1,5 +1,6 @@
 // Simulated players, for tests.
 import ./app { App }
+import ./crossings { Crossing }
 import ./head { Contact }
 import ./race { Race }
 
@@ -13,6 +14,12 @@ pub const k_on_7 = Player { contact: :medium, swing: 7 }
 
 pub fn Player.tap(self, current: Race) -> Contact? {
   if current.ticks == 0 or current.snake.head == :swinging(@swing) { @contact } else { none }
+}
+
+pub fn Player.race(self, crossing: Crossing) -> Race {
+  var current = Race.new(crossing.course())
+  while current.outcome() is none { current.tick(@tap(current)) }
+  current
 }
 
 // Plays one tick.
