@@ -13,6 +13,9 @@ const ending_ticks = 16
 // While the player is choosing, the race is the rival's demonstration.
 pub type Stage = choosing | racing | paused | ending(ticks_left: Size) | results
 
+// What came of saving the current race, if it's a new best.
+pub type Saving = untried | saved | failed
+
 pub type App {
   pub readonly crossing: Crossing,
   pub readonly pace: Pace = :full,
@@ -20,6 +23,7 @@ pub type App {
   pub readonly rival: Frozen<rival.Run>,
   pub readonly ghost: Ghost? = none,
   pub readonly stage: Stage = :choosing,
+  pub readonly saving: Saving = :untried,
   // A tap waits here for the next tick.
   tapped: Contact? = none,
   // The current race is added when it's left, so that its results can be set beside the best
@@ -48,11 +52,12 @@ pub type App {
     @pace == old @pace or (old @stage is :choosing and @stage is :choosing)
   }
 
-pub fn App.new(crossing: Crossing) -> App {
+pub fn App.new(crossing: Crossing, take bests: Bests = Bests.new()) -> App {
   App {
     crossing,
     race: Race.new(crossing.course()),
     rival: Frozen.of(rival.Run.new(crossing.course())),
+    bests,
   }
 }
 
@@ -70,9 +75,9 @@ pub fn App.is_new_best(self) -> Bool {
   @race.ticks < best.ticks
 }
 
-// Whether `after` has the right bests for a player who has left the race in `before`. Only their
+// Whether `after` are the right bests for a player who has run the race in `before`. Only their
 // own faster arrival replaces one, and none is ever lost.
-spec fn keeps_bests(before: App, after: App) -> Bool {
+spec fn keeps_bests(before: App, after: Bests) -> Bool {
   every category: Category {
     earlier = before.bests.races.get(category)
     is_faster = category.crossing == before.crossing
@@ -82,30 +87,47 @@ spec fn keeps_bests(before: App, after: App) -> Bool {
       and not (earlier is some(best) and best.ticks <= before.race.ticks)
 
     if is_faster {
-      after.bests.races.get(category) is some(best) and identical(best.value, before.race)
+      after.races.get(category) is some(best) and identical(best.value, before.race)
     } else {
-      identical(after.bests.races.get(category), earlier)
+      identical(after.races.get(category), earlier)
     }
   }
 }
 
+// Returns the bests, with the current race if it's one.
+pub fn App.bests_so_far(self) -> Bests {
+  claim keeps_bests(self, result)
+
+  var all = @bests
+  if @is_new_best() { all.put(@category(), @race) }
+  all
+}
+
+// This is true from the tick in which a new best arrives, until `note_save` is called.
+pub fn App.is_save_due(self) -> Bool { @saving is :untried and @is_new_best() }
+
+pub fn App.note_save(edit self, is_saved: Bool) {
+  claim identical(self, App { ..old self, saving: if is_saved { :saved } else { :failed } })
+
+  @saving = if is_saved { :saved } else { :failed }
+}
+
 // Nothing is carried over from the last race, or from the rival's demonstration.
 spec fn App.is_lined_up(self, crossing: Crossing) -> Bool {
-  @crossing == crossing and @race.is_at_start() and @tapped is none
+  @crossing == crossing and @race.is_at_start() and @tapped is none and @saving is :untried
 }
 
 // Leaves the current race for the list of courses.
 pub fn App.choose(edit self, crossing: Crossing) {
-  claim keeps_bests(old self, self) and @pace == old @pace
+  claim keeps_bests(old self, @bests) and @pace == old @pace
   claim @is_lined_up(crossing) and @stage is :choosing
 
-  if @is_new_best() { @bests.put(@category(), @race) }
-  self = App { ..App.new(crossing), pace: @pace, bests: @bests }
+  self = App { ..App.new(crossing, @bests_so_far()), pace: @pace }
 }
 
 // Leaves the current race, and lines up for a new one.
 pub fn App.start(edit self, crossing: Crossing) {
-  claim keeps_bests(old self, self) and @pace == old @pace
+  claim keeps_bests(old self, @bests) and @pace == old @pace
   claim @is_lined_up(crossing) and @stage is :racing
 
   @choose(crossing)

@@ -4,27 +4,34 @@
 import cli
 import io
 import screen_io { ScreenIo }
+import settings
 import terminal
 import extra/term_ui as ui
 import ./app { App }
+import ./bests { Bests }
+import ./bests_file
 import ./palette { Colors, TerminalColors }
 import ./view
 
 // Cross scorching dunes by timing which parts of a snake touch the sand.
-data Options is cli.Cli {}
+data Options {
+  bests: cli.File?,  // keep your bests in FILE, and not in ~/.sidewinder-bests
+}
+
+Options is cli.Cli { bests as "--bests FILE" }
 
 // How long the program has to finish after a signal such as SIGTERM.
 const time_to_stop = 5s
 
 // Takes over the terminal, runs the view until it ends, and then puts the terminal back.
-fn run_on_screen(edit app: App) -> ui.Ending {
+fn run_on_screen(edit app: App, file: Path?) -> ui.Ending {
   available = TerminalColors { support: terminal.palette(:output) }
   (ending, received) = terminal.full_screen(time_to_stop, screen => with ScreenIo = screen.io() {
     ui.run(
       edit app,
       ui.Options { uses_mouse: false, uses_alt: false },
       (edit draft, edit provider) => with ui.View = edit provider, Colors = available {
-        view.show(edit draft)
+        view.show(edit draft, file)
       },
     )
   })
@@ -34,10 +41,23 @@ fn run_on_screen(edit app: App) -> ui.Ending {
   ending
 }
 
-fn main() -> u8 {
-  _ = cli.read<Options>("sidewinder") catch e { return cli.report(e) }
-  var app = App.new(:ripples)
-  ending = run_on_screen(edit app) catch e {
+pub fn main() -> u8 {
+  options = cli.read<Options>("sidewinder") catch e { return cli.report(e) }
+  file = options.bests?.path() else settings.path("HOME/.sidewinder-bests")
+  saved = if file is some(path) {
+    bests_file.load(path) catch e {
+      return match e {
+        bests_file.Damaged(_) =>
+          io.report(1, "sidewinder: {path}: this isn't a file of bests, or it's damaged")
+        io.Error(reason) => io.report(1, "sidewinder: can't read your bests: {reason}")
+      }
+    }
+  } else {
+    Bests.new()
+  }
+
+  var app = App.new(:ripples, saved)
+  ending = run_on_screen(edit app, file) catch e {
     return io.report(1, "sidewinder: can't use the terminal: {e}")
   }
 

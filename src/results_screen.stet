@@ -54,6 +54,9 @@ pub fn draw(edit frame: Frame, game: App) {
   }
 
   draw_footer(edit frame, footer_rows, game.race)
+  if game.saving is :failed and footer_rows > 0 {
+    lettering.put_right(edit frame, frame.rows - 1, [bold("Not saved", palette.bad)])
+  }
 }
 
 // Draws as many of its lines as there are rows for, from the bottom up.

@@ -2,14 +2,17 @@
 import extra/term_ui as ui
 import extra/tui { Key }
 import ./app { App }
+import ./bests { Bests }
+import ./bests_file
 import ./keys
 import ./menu_screen
 import ./race_screen
 import ./results_screen
 
-// This runs again after every key or timer, so the state changes only inside a handler.
-pub fn show(edit game: App) {
-  if ui.every("tick", game.pace.tick_time) { game.tick() }
+// This runs again after every key or timer, so the state changes only inside a handler. New
+// bests are saved in `file`.
+pub fn show(edit game: App, file: Path?) {
+  if ui.every("tick", game.pace.tick_time) { tick(edit game, file) }
   ui.intercept_keys(event => event is :key(key, :plain) and press(edit game, key))
   if ui.is_pressed(:char('q')) or ui.is_pressed(:char('Q')) { ui.quit() }
   ui.canvas((edit frame) => match game.stage {
@@ -17,6 +20,18 @@ pub fn show(edit game: App) {
     :racing | :paused | :ending(_) => race_screen.draw(edit frame, game)
     :results => results_screen.draw(edit frame, game)
   })
+}
+
+// A new best is saved in the tick that it arrives, and so before the player sees that it has.
+fn tick(edit game: App, file: Path?) {
+  game.tick()
+  if game.is_save_due() { game.note_save(save(file, game.bests_so_far())) }
+}
+
+// Returns false if they weren't saved. Play goes on, whatever the reason.
+fn save(file: Path?, all: Bests) -> Bool {
+  bests_file.save(file else return false, all) catch _ { return false }
+  true
 }
 
 // Returns false if the key does nothing here.

@@ -20,7 +20,7 @@ fn Game.new(size: (Int, Int) = (80, 24)) -> Game {
 
 fn Game.render(edit self) -> Frame {
   edit state = @state
-  @session.render((edit provider) => with ui.View = edit provider { show(edit state) })
+  @session.render((edit provider) => with ui.View = edit provider { show(edit state, file: none) })
 }
 
 fn Game.press(edit self, typed: Str) {
@@ -42,7 +42,7 @@ fn Game.finish(edit self, delay: Int = 0) {
   for _ in 0..delay { @state.tick() }
   while @state.stage is not :results {
     if rival.tap(@state.race) is some(contact) { @state.tap(contact) }
-    @state.tick()
+    tick(edit @state, file: none)
   }
 }
 

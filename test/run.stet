@@ -20,6 +20,8 @@ fn main() {
     output: :terminal,
     rows: 24,
     columns: 80,
+    // It mustn't read the bests of whoever runs this.
+    settings: [exec.EnvVar { name: "HOME", value: "." }],
     input_permit: exec.any_input(),
   }
 

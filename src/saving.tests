@@ -1,0 +1,210 @@
+// These tests open whole games on a simulated machine, which keeps its files between them.
+import extra/tui
+import server/scenarios { HostProcess, read_file_bytes, start_command, wait, write_file }
+import ./crossings { Crossing }
+import ./keys
+import ./main
+import ./pace { Pace }
+import ./players { Player, j_on_5, k_on_6, k_on_7 }
+
+const home_file = "home/.sidewinder-bests"
+const left = "\x1b[D"
+
+fn at_home(story: fn()) {
+  scenarios.run(
+    main.main,
+    autostart: false,
+    settings: ["HOME=home"],
+    files: [("home/other", "")],
+    story,
+  )
+}
+
+// Keys are then typed between ticks, and never at the same moment as one. For speed, its terminal
+// is tiny except while a test looks at it.
+fn open_game(arguments: Str = "") -> HostProcess {
+  game = start_command(arguments, has_terminal: true)
+  wait(35ms)
+  game.resize(1, 1)
+  game
+}
+
+fn screen(game: HostProcess) -> Text {
+  game.resize(80, 24)
+  wait(10ms)
+  var pane = tui.Pane.new(80, 24, 0)
+  _ = pane.push(game.terminal_output().bytes)
+  game.resize(1, 1)
+  pane.frame(0).text()
+}
+
+// Returns the screen that they lead to.
+fn press(game: HostProcess, typed: Str) -> Text {
+  game.type_text(typed)
+  wait(140ms)
+  screen(game)
+}
+
+// Taps in the player's rhythm for this many ticks.
+fn play(game: HostProcess, player: Player, pace: Pace, ticks: Size) {
+  for tick in 0..ticks {
+    if tick % (player.contact.ticks + player.swing) == 0 {
+      game.type_text("{keys.letter(player.contact)}")
+    }
+
+    wait(pace.tick_time)
+  }
+}
+
+// Plays a race that's lined up, and returns its results.
+fn finish(game: HostProcess, player: Player, pace: Pace, crossing: Crossing = :ripples) -> Text {
+  play(game, player, pace, player.race(crossing).ticks + 20)
+  screen(game)
+}
+
+fn quit(game: HostProcess) {
+  game.type_text("q")
+  expect game.wait_for_exit(1s) == 0
+}
+
+// Returns the bests that a new game lists, at Full, Steady and Slow.
+fn listed_bests(arguments: Str = "") -> List<Text> {
+  game = open_game(arguments)
+  listed = ["", left, left].map(key => {
+    lines = press(game, key).lines()
+    lines.filter_map(line => line.cut_text("best ").1.map(time => "{time.trim()}")).join(" ")
+  })
+
+  quit(game)
+  copy listed
+}
+
+test "a best is saved as the snake arrives, and comes back whole after a kill" with scenarios {
+  at_home(() => {
+    first = open_game()
+    expect not press(first, "\r").contains("ghost")
+    play(first, k_on_6, :full, 327)
+    expect screen(first).contains("Shade at last!")
+    first.signal(:kill)
+    expect listed_bests() == ["22.89s", "", ""]
+
+    saved = read_file_bytes(home_file)
+    second = open_game()
+    expect press(second, "\r").contains("ghost ○ 22.89s")
+    slower = finish(second, k_on_7, :full)
+    expect slower.contains("This run   24.29s") and slower.contains("Your best  22.89s")
+
+    // A tie has the same tallies and trail as the saved best.
+    _ = press(second, "r")
+    tie = finish(second, k_on_6, :full)
+    expect not tie.contains("Your best yet!") and read_file_bytes(home_file) == saved
+    expect tie.replace("This run ", "Your best").lines()[4..9] == slower.lines()[9..14]
+
+    _ = press(second, "r")
+    faster = finish(second, j_on_5, :full)
+    expect faster.contains("Your best yet!") and faster.contains("Old best   22.89s")
+    expect press(second, "r").contains("ghost ○ 20.02s")
+    quit(second)
+    expect listed_bests() == ["20.02s", "", ""]
+  })
+}
+
+test "two games open at once lose nothing" with scenarios {
+  at_home(() => {
+    games = [open_game(), open_game()]
+    _ = press(games[0], "\r")
+    _ = finish(games[0], j_on_5, :full)
+    _ = press(games[1], "\r")
+    _ = finish(games[1], k_on_6, :full)
+    _ = press(games[1], "\x1b")
+    _ = press(games[1], left + left + "\r")
+    _ = finish(games[1], k_on_6, :slow)
+
+    first = each(0, 1)
+    quit(games[first])
+    quit(games[1 - first])
+    expect listed_bests() == ["20.02s", "", "45.78s"]
+  })
+}
+
+test "the demonstration, a scorching and an abandoned race save nothing" with scenarios {
+  at_home(() => {
+    game = open_game()
+    wait(Pace.full.time(310))
+    _ = press(game, "jj\r")
+    expect k_on_6.race(:pan).ticks == 395
+    expect finish(game, k_on_6, :full, :pan).contains("This run   scorched")
+    _ = press(game, "\x1b")
+    _ = press(game, "kk\r")
+    play(game, k_on_6, :full, 160)
+    _ = press(game, "\x1b")
+    quit(game)
+    expect read_file_bytes(home_file) is none and listed_bests() == ["", "", ""]
+  })
+}
+
+test "a damaged or unreadable file is named in one line, and left as it was" with scenarios {
+  at_home(() => {
+    game = open_game("--bests good")
+    _ = press(game, "\r")
+    _ = finish(game, k_on_6, :full)
+    quit(game)
+    good = read_file_bytes("good") else panic("nothing was saved")
+    expect read_file_bytes(home_file) is none
+
+    write_file("hello", "hello")
+    write_file("half", good[..good.size / 2])
+    write_file("folder/file", "")
+    for name in ["hello", "half", "folder"] {
+      before = read_file_bytes(name)
+      refused = open_game("--bests {name}")
+      expect refused.wait_for_exit(1s) == 1 and read_file_bytes(name) == before
+      printed = refused.terminal_output()
+      expect printed.trim().lines().size == 1 and printed.contains(name)
+      expect not printed.contains("\x1b")
+    }
+  })
+}
+
+test "a best that isn't saved lasts, and the next save that works includes it" with scenarios {
+  at_home(() => {
+    game = open_game("--bests later/bests")
+    _ = press(game, "\r")
+    expect finish(game, k_on_6, :full).contains("Not saved")
+    expect press(game, "r").contains("ghost ○ 22.89s")
+
+    write_file("later/other", "")
+    _ = press(game, "\x1b")
+    _ = press(game, left + "\r")
+    results = finish(game, k_on_6, :steady)
+    expect results.contains("This run   32.70s") and not results.contains("Not saved")
+    quit(game)
+    expect listed_bests("--bests later/bests") == ["22.89s", "32.70s", ""]
+  })
+}
+
+test "with no home folder and no file, a best isn't saved, and play goes on" with scenarios {
+  scenarios.run(main.main, autostart: false, settings: each([], ["HOME="]), () => {
+    game = open_game()
+    _ = press(game, "\r")
+    expect finish(game, j_on_5, :full).contains("Not saved")
+    expect press(game, "r").contains("ghost ○ 20.02s")
+    quit(game)
+  })
+}
+
+test "whatever fails as a faster snake arrives, the saved bests are no worse" with scenarios {
+  set_time_limit(120s)
+  at_home(() => {
+    game = open_game()
+    _ = press(game, "\r")
+    _ = finish(game, k_on_6, :full)
+    _ = press(game, "r")
+
+    // Its last tap is in tick 281, and it arrives in tick 286.
+    play(game, j_on_5, :full, 283)
+    simulate(() => wait(500ms))
+    game.signal(:kill)
+    expect listed_bests() is ["22.89s" | "20.02s", "", ""]
+  })
+}
