@@ -1,6 +1,6 @@
 // What the player has to watch: the beat, the grip and the heat, and which contact a slope needs.
 import extra/tui { Frame, Run }
-import ./course { Course }
+import ./course { Course, Slope }
 import ./head { Contact, Head, Timing, beat_end, beat_start, max_flow }
 import ./heat { Heat, max_heat }
 import ./keys
@@ -13,7 +13,7 @@ import ./snake { Footing }
 
 pub const rows = 2
 
-const second_column = 46
+const second_column = 49
 
 pub fn draw(edit frame: Frame, top: Int, current: Race) {
   lettering.put_line(edit frame, top, beat(current.snake.head) + verdict(current.last_timing))
@@ -99,6 +99,21 @@ fn warmth(level: Heat) -> List<Run> {
   ]
 }
 
+// Whether even a long contact holds this slope only if it's tapped early in the green.
+fn needs_early_tap(slope: Slope) -> Bool { slope.abs() > 10 }
+
+// The band's mark for such a slope, and what it means.
+pub const early_tap_key: (Str, Str) = ("l!", "tap l early in the green")
+
+// Whether the band has that mark, in this many columns from `left` on.
+pub fn hints_early_tap(ground: Course, left: Int, width: Size) -> Bool {
+  for column in left..left + width {
+    if needs_early_tap(ground.ground(column).slope) { return true }
+  }
+
+  false
+}
+
 // Writes the key that holds the ground, beneath each column of the course from `left` on.
 pub fn draw_hints(edit frame: Frame, row: Int, ground: Course, left: Int) {
   for x in 0..frame.columns {
@@ -106,12 +121,15 @@ pub fn draw_hints(edit frame: Frame, row: Int, ground: Course, left: Int) {
     contact = contact_for(slope.abs())
     glyph = match (left + x).floor_mod(6) {
       0 => keys.letter(contact)
+      1 if needs_early_tap(slope) => '!'
       3 if slope > 0 => '/'
       3 if slope < 0 => '\\'
       else => ' '
     }
 
-    frame.put(x, row, "{glyph}", palette.white.on(hint_color(contact)))
+    color = hint_color(contact)
+    style = if needs_early_tap(slope) { color.on(palette.white) } else { palette.white.on(color) }
+    frame.put(x, row, "{glyph}", style)
   }
 }
 

@@ -2,6 +2,7 @@
 import extra/tui { Frame, Run }
 import ./app { App }
 import ./crossings { Crossing }
+import ./gauges
 import ./lettering { bold, colored, faint, plain, seconds }
 import ./palette
 import ./scene
@@ -26,6 +27,7 @@ pub fn draw(edit frame: Frame, game: App) {
     ("← →", "pace"),
     ("enter", "race"),
     ("q", "quit"),
+    gauges.early_tap_key,
   ])
 
   // This comes last, so that it's whole even if the terminal is too short for the rest.

@@ -1,6 +1,7 @@
 // The screen during a race.
 import extra/tui { Frame, Run }
 import ./app { App }
+import ./field
 import ./gauges
 import ./lettering { bold, colored, faint, plain, seconds }
 import ./palette
@@ -18,15 +19,7 @@ pub fn draw(edit frame: Frame, game: App) {
   scene.draw(edit frame, sky_top, gauges_top, game.race, markers, game.ghost?.snake)
   gauges.draw(edit frame, gauges_top, game.race)
   draw_heading(edit frame, game)
-  lettering.put_keys(edit frame, [
-    ("j", "short"),
-    ("k", "medium"),
-    ("l", "long"),
-    ("p", "pause"),
-    ("r", "restart"),
-    ("esc", "courses"),
-    ("q", "quit"),
-  ])
+  draw_keys(edit frame, game)
 
   if notice(game) is some(message) {
     // With no sky, the snake's head is in the first row of the scene.
@@ -61,6 +54,19 @@ fn draw_heading(edit frame: Frame, game: App) {
 
   times.extend([faint("   rival ▽ "), plain(seconds(game.pace.time(game.rival.race.ticks)))])
   lettering.put_right(edit frame, 0, times)
+}
+
+// There's no room for both the contacts and the band's mark, which is explained while it's in view.
+fn draw_keys(edit frame: Frame, game: App) {
+  left = field.left_edge(game.race.snake, frame.columns)
+  var keys: List<(Str, Str)> = if gauges.hints_early_tap(game.race.course, left, frame.columns) {
+    [gauges.early_tap_key]
+  } else {
+    [("j", "short"), ("k", "medium"), ("l", "long")]
+  }
+
+  keys.extend([("p", "pause"), ("r", "restart"), ("esc", "courses"), ("q", "quit")])
+  lettering.put_keys(edit frame, keys)
 }
 
 fn notice(game: App) -> Str? {

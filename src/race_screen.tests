@@ -1,4 +1,3 @@
-import ./field
 import ./frames { cells }
 import ./players { j_on_5, k_on_6, k_on_7 }
 import ./rival
@@ -31,22 +30,22 @@ fn lines_of(game: App) -> List<Text> {
 test "the gauges follow a snake that climbs well, and then loses its grip and its rhythm" {
   var game = game_at(70)
   expect lines_of(game)[21..23] == [
-    " beat ········██▒▒▒▒▒▒········ on the beat    flow ◆ ◆ ◆ ◆",
-    " grip ████████················ 8, needs 8     heat █··················· 7%",
+    " beat ········██▒▒▒▒▒▒········ on the beat       flow ◆ ◆ ◆ ◆",
+    " grip ████████················ 8, needs 8        heat █··················· 7%",
   ]
 
   for swing in [6, 6, 9] { game.tap_after(swing) }
   expect lines_of(game)[21..23] == [
-    " beat ██········▒▒▒▒▒▒········ late           flow ◇ ◇ ◇ ◇",
-    " grip █████xxx················ 5/8 SLIPPING   heat ██·················· 10%",
+    " beat ██········▒▒▒▒▒▒········ late              flow ◇ ◇ ◇ ◇",
+    " grip █████xxx················ 5/8 SLIPPING      heat ██·················· 10%",
   ]
 
   // The heat is that of the hottest segment, which isn't the head.
   game.tap_after(3)
   expect game.race.snake.segments[0].heat == 100
   expect lines_of(game)[21..23] == [
-    " beat ██········▒▒▒▒▒▒········ early          flow ◇ ◇ ◇ ◇",
-    " grip ██████xx················ 6/8 SLIPPING   heat ██·················· 13%",
+    " beat ██········▒▒▒▒▒▒········ early             flow ◇ ◇ ◇ ◇",
+    " grip ██████xx················ 6/8 SLIPPING      heat ██·················· 13%",
   ]
 }
 
@@ -123,4 +122,22 @@ test "the ghost has a time in the heading, a marker on the map and the horizon, 
 
 fn column_of(glyph: Char, lines: [Text]) -> Int {
   lines.filter_map(line => line.char_list().find(glyph)).first() else panic("there's no {glyph}")
+}
+
+test "whenever the band shows its mark, the last row explains it, and still has the other keys" {
+  var game = App.new(:wall), marked = 0
+  game.start(:wall)
+  while game.stage is :racing {
+    if rival.tap(game.race) is some(contact) { game.tap(contact) }
+    game.tick()
+    if game.race.ticks % 10 != 0 { continue }
+    lines = lines_of(game)
+    expect lines[23].ends_with("p pause   r restart   esc courses   q quit")
+    if lines[20].contains("!") {
+      marked += 1
+      expect lines[23].starts_with(" l! tap l early in the green ")
+    }
+  }
+
+  expect marked > 0 and lines_of(game)[23].starts_with(" j short   k medium   l long ")
 }

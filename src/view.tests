@@ -334,3 +334,10 @@ test "the race and the list show real times, and the list only the chosen pace's
   game.press(each(left, right))
   expect not game.render().text().contains("best")
 }
+
+test "the list names its keys, and explains the band's mark" {
+  var game = Game()
+  game.press(escape)
+  expect game.render().text().lines()[23].trim()
+    == "↑ ↓ choose   ← → pace   enter race   q quit   l! tap l early in the green"
+}
