@@ -7,6 +7,9 @@ import ./palette
 // How much height makes an eighth of a row on the horizon.
 const height_per_eighth = 12
 
+// A sky with fewer rows than this has no room for a dune or a bush at its full height.
+const tall_sky_rows = 3
+
 // A snake, to be pointed out at a column of the course.
 pub data Marker { column: Int, glyph: Char }
 
@@ -32,15 +35,15 @@ pub fn Horizon.draw(self, edit frame: Frame, ground: Course, markers: [Marker]) 
   for x in 0..frame.columns {
     column = @left + x
     place = ground.ground(column)
-    dune = palette.ground(place).toward(rgb(80, 30, 10), 18)
-    rise = ground.height(column) - ground.height(@focus)
-    level = min(@rows * 3, 32) + rise.floor_div(height_per_eighth)
+    is_low_bush = place.surface is :shade and @rows < tall_sky_rows
+    dune = if is_low_bush { leaves } else { palette.ground(place).toward(rgb(80, 30, 10), 18) }
+    level = @level(ground.height(column) - ground.height(@focus))
     first_clear_row = level.ceil_div(8)
     marker = markers.last_where(marker => marker.column == column)
 
     // A marker stays in view even if its dune doesn't.
     marker_row = max(min(first_clear_row, @rows - 1), 0)
-    has_bush = place.surface is :shade and marker is none
+    has_bush = place.surface is :shade and not is_low_bush and marker is none
     for up in 0..@rows {
       sky = @sky(x - frame.columns * 5 / 6, up)
       (glyph, style): (Text, Style) = if up == marker_row and marker is some(found) {
@@ -56,6 +59,17 @@ pub fn Horizon.draw(self, edit frame: Frame, ground: Course, markers: [Marker]) 
       frame.put(x, @top + @rows - 1 - up, glyph, style)
     }
   }
+}
+
+// Returns how many eighths of a row are filled by ground that's this much higher than the focus.
+fn Horizon.level(self, rise: Int) -> Int {
+  if @rows >= tall_sky_rows {
+    return min(@rows * 3, 32) + rise.floor_div(height_per_eighth)
+  }
+
+  // In a low sky the dunes are flatter, and stop short of both its top and its bottom.
+  flattened = @rows * 3 + (rise * @rows).floor_div(12 * height_per_eighth)
+  max(min(flattened, @rows * 8 - 3), 1)
 }
 
 // The sky pales toward the ground, and glares around the sun.

@@ -4,6 +4,7 @@ import ./frames { cells, hue }
 import ./players { k_on_6 }
 import ./rival
 import ./race
+import ./crossings
 
 const escape = "\x1b"
 const left = "\x1b[D"
@@ -341,3 +342,19 @@ test "the list names its keys, and explains the band's mark" {
   expect game.render().text().lines()[23].trim()
     == "↑ ↓ choose   ← → pace   enter race   q quit   l! tap l early in the green"
 }
+
+test "no dune or bush cuts off the sky in the list, on any course" {
+  sky_rows = each(1, 2)
+  var game = Game((80, 23 + sky_rows))
+  game.state.choose(each(crossings.Crossing.all))
+  while game.state.race.outcome() is none {
+    game.state.tick()
+    if game.state.race.ticks % 20 != 0 { continue }
+    screen = cells(game.render())
+    expect screen[6].all(cell => cell.glyph is ' ' | '▁'..='▅' and is_sky(cell.background))
+    expect screen[5 + sky_rows].all(cell => cell.glyph != ' ')
+  }
+}
+
+// The sky is blue, or nearly white around the sun.
+fn is_sky(color: tui.Color) -> Bool { color is :rgb(_, _, blue) and blue > 200 }
