@@ -45,9 +45,18 @@ pub type Race {
   claim @taps.size == @ticks and @snake == snake_after(@course, @taps)
 
 // The snake after a tick for each of these taps.
-pub spec fn snake_after(course: Course, taps: [Contact?]) -> Snake {
+pub spec fn snake_after(course: Course, taps: [Contact?]) -> Snake? {
   if taps.size == 0 { return Snake.new() }
-  snake_after(course, taps[..taps.size - 1]).stepped(course, taps[taps.size - 1])
+  before = try snake_after(course, taps[..taps.size - 1])
+  step_of(before, course, taps[taps.size - 1])
+}
+
+// A step could overflow, so a type's claim can only reach it through an ordinary function with an
+// optional result.
+fn step_of(before: Snake, course: Course, tap: Contact?) -> Snake? {
+  var next = before
+  next.step(course, tap)
+  next
 }
 
 pub fn Race.new(take course: Course) -> Race {
