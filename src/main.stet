@@ -20,6 +20,9 @@ data Options {
 
 Options is cli.Cli { bests as "--bests FILE" }
 
+// Nothing else changes a file.
+claim never uses files except [files.read, bests_file.save]
+
 // How long the program has to finish after a signal such as SIGTERM.
 const time_to_stop = 5s
 
