@@ -53,6 +53,7 @@
   row explains it, in place of the three contacts.
 - In a sky of one or two rows, the dunes and bushes are drawn low enough to leave sky above them.
 - In the list of courses, `j` and `k` move as the arrows do, and Space starts as Enter does.
+- A lifted segment reddens by way of pink. With 16 colors, it turns red at half heat.
 - A terminal that's too short loses the sky first, and then the snake's tail. Its results lose the
-  dunes first, then the legend, the advice and the keys, and only then a trail, the player's last.
+  dunes first, then the legend, the advice and the keys (with "Not saved"), and only then a trail, the player's last.
 - A notice is written in the sky, or with no sky over the map of the course, and never on the sand.
