@@ -1,15 +1,15 @@
 # Notes
 
 ## Open questions about the spec
-- **Does "keep green for the beat alone" reach beyond the sand?** I took it to be about the snake and
-  what lies around it, where only the head on the beat is green. The bushes, the band under `j`, the
-  gauges and the text keep their greens.
-- **Should a game pick up the bests that another saves while it's open?** It doesn't. It races what it
-  read when it opened and what it has set since, so it can say "Your best yet!" of a time that the
-  other game has beaten. The file keeps the faster.
+- **Does "keep green for the beat alone" reach beyond the sand?** I took it to be about the snake
+  and what lies around it, where only the head on the beat is green. The bushes, the band under `j`,
+  the gauges and the text keep their greens.
+- **Should a game pick up the bests that another saves while it's open?** It doesn't. It races what
+  it read when it opened and what it has set since, so it can say "Your best yet!" of a time that
+  the other game has beaten. The file keeps the faster.
 - **What should become of saved bests if a course or a rule of the race is ever changed?** A best is
-  saved as its taps, and raced again when the file is read. If it no longer arrived on its last tick,
-  the file would count as damaged. Such a change has to decide what to do with the old bests.
+  saved as its taps, and raced again when the file is read. If it no longer arrived on its last
+  tick, the file would count as damaged. Such a change has to decide what to do with the old bests.
 
 ## Rules that must always hold
 1. Only the segments that touch the ground gain heat, and none does in the shade.
@@ -39,21 +39,23 @@
 - A planted segment heats faster while the snake slides, and on rusty sand.
 - The greater the lack of grip, the faster the slide, up to a column a tick at a lack of four.
 - A tap doesn't say how long it's held, so each of the three lengths of contact has its own key.
-- The slope that counts is the steepest under a planted segment, or in a tie the one nearest the head.
-  The snake can slip on the way down too, and then slides forward.
+- The slope that counts is the steepest under a planted segment, or in a tie the one nearest the
+  head. The snake can slip on the way down too, and then slides forward.
 - The rival plays by the same rules, on sand of its own, and runs the same race every time.
 - Only a faster arrival replaces a best, and only that leads to a save. "Not saved" is shown on the
   results of the race whose save failed, and quitting doesn't try again.
-- A save fails if the file has been damaged since the game opened, or if another game keeps it locked
-  for three seconds. The file is left as it is, and no folder is ever made for it.
+- A save fails if the file has been damaged since the game opened, or if another game keeps it
+  locked for three seconds. The file is left as it is, and no folder is ever made for it.
 - An empty file is a damaged one.
-- The demonstration has no ghost. Where markers meet, mine hides the rival's, and both hide the ghost's.
+- The demonstration has no ghost. Where markers meet, mine hides the rival's, and both hide the
+  ghost's.
 - A marker on the horizon stays in view where its dune is too high or too low to be seen.
-- The band marks descents of 11 and 12 as it does climbs. While it shows that mark in a race, the last
-  row explains it, in place of the three contacts.
+- The band marks descents of 11 and 12 as it does climbs. While it shows that mark in a race, the
+  last row explains it, in place of the three contacts.
 - In a sky of one or two rows, the dunes and bushes are drawn low enough to leave sky above them.
 - In the list of courses, `j` and `k` move as the arrows do, and Space starts as Enter does.
 - A lifted segment reddens by way of pink. With 16 colors, it turns red at half heat.
 - A terminal that's too short loses the sky first, and then the snake's tail. Its results lose the
-  dunes first, then the legend, the advice and the keys (with "Not saved"), and only then a trail, the player's last.
+  dunes first, then the legend, the advice and the keys (with "Not saved"), and only then a trail,
+  the player's last.
 - A notice is written in the sky, or with no sky over the map of the course, and never on the sand.
