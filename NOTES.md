@@ -1,15 +1,10 @@
 # Notes
 
 ## Open questions about the spec
-- **Does "keep green for the beat alone" reach beyond the sand?** I took it to be about the snake
-  and what lies around it, where only the head on the beat is green. The bushes, the band under `j`,
-  the gauges and the text keep their greens.
-- **Should a game pick up the bests that another saves while it's open?** It doesn't. It races what
-  it read when it opened and what it has set since, so it can say "Your best yet!" of a time that
-  the other game has beaten. The file keeps the faster.
-- **What should become of saved bests if a course or a rule of the race is ever changed?** A best is
-  saved as its taps, and raced again when the file is read. If it no longer arrived on its last
-  tick, the file would count as damaged. Such a change has to decide what to do with the old bests.
+- **Should a race that was run at more than one pace count as a best?** The ticket that lets a pause
+  change the pace doesn't say. By rule 9 it doesn't, at any pace, however fast it was. Otherwise a
+  race at Slow with its last tick at Full could replace a real best at Full for good. Its results
+  show the best at the pace that it ended at, and don't say why a faster time didn't replace that.
 
 ## Rules that must always hold
 1. Only the segments that touch the ground gain heat, and none does in the shade.
@@ -21,15 +16,20 @@
 6. A race ends only when I reach the far shade or get too hot, and then I see my whole trail.
 7. Every course can be crossed, and its rival can be beaten.
 8. The same taps in the same ticks give the same race, trail, tallies and advice, at any pace, with
-   or without a ghost.
+   or without a ghost. Changing the pace moves nothing.
 9. A best is a whole crossing that I really raced, on that course at that pace, and its ghost repeats
    it exactly.
 10. A saved best is never lost or made slower, whenever the game is stopped.
+11. A paused race stands still until I go on.
 
 ## Other rules that a player would notice
 - A tap takes effect at the next tick. If there are two, the later one counts.
 - Changing the pace doesn't restart the demonstration. The pace isn't saved.
 - The clock starts at the first tap. A tap also ends a pause.
+- In a pause, Left and Right change the pace, and with it the ghost and every time that's shown. The
+  new pace stays for a restart, the next course and the list.
+- A race can be a best only if all its ticks were at one pace. A change before the first tick, or
+  one that's undone before the next, doesn't count against it.
 - The beat is the fifth to seventh tick of a swing. The head lies down after the fourteenth.
 - A tap while the head is down is early, and keeps it down for that key's length from then.
 - A tap on the beat adds one to the flow, up to four, and a miss takes two away. Lying down or
@@ -47,6 +47,10 @@
 - A save fails if the file has been damaged since the game opened, or if another game keeps it
   locked for three seconds. The file is left as it is, and no folder is ever made for it.
 - An empty file is a damaged one.
+- An open game doesn't pick up the bests that another saves, so it can say "Your best yet!" of a
+  time that the other has beaten.
+- A best is saved as its taps, and raced again when it's read. So the courses and the rules of a
+  race don't change unless a ticket says what becomes of the saved bests.
 - The demonstration has no ghost. Where markers meet, mine hides the rival's, and both hide the
   ghost's.
 - A marker on the horizon stays in view where its dune is too high or too low to be seen.
@@ -54,6 +58,8 @@
   last row explains it, in place of the three contacts.
 - In a sky of one or two rows, the dunes and bushes are drawn low enough to leave sky above them.
 - In the list of courses, `j` and `k` move as the arrows do, and Space starts as Enter does.
+- On the snake and the sand, only the head on the beat is green. The bushes, the band under `j`, the
+  gauges and the text have greens of their own.
 - A lifted segment reddens by way of pink. With 16 colors, it turns red at half heat.
 - A terminal that's too short loses the sky first, and then the snake's tail. Its results lose the
   dunes first, then the legend, the advice and the keys (with "Not saved"), and only then a trail,
