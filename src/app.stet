@@ -68,6 +68,12 @@ pub fn App.best(self, crossing: Crossing) -> read Frozen<Race>? {
   @bests.races.get(Category { crossing, pace: @pace })
 }
 
+// Returns the ghost of this course's best at `pace`, as many ticks in as the current race.
+fn App.ghost_at(self, pace: Pace) -> Ghost? {
+  best = try @bests.races.get(Category { crossing: @crossing, pace })
+  Ghost.new(best, @race.ticks)
+}
+
 // Whether the current race has arrived, and faster than any before it on this course at this pace.
 pub fn App.is_new_best(self) -> Bool {
   if @stage is :choosing or @race.outcome() != :arrived { return false }
@@ -131,7 +137,7 @@ pub fn App.start(edit self, crossing: Crossing) {
   claim @is_lined_up(crossing) and @stage is :racing
 
   @choose(crossing)
-  @ghost = @best(crossing).map(best => Ghost.new(best))
+  @ghost = @ghost_at(@pace)
   @stage = :racing
 }
 

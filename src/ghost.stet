@@ -10,7 +10,14 @@ pub type Ghost {
   // It lies as the player's snake did after as many ticks of the best.
   claim @ticks <= @best.taps.size and @snake == snake_after(@best.course, @best.taps[..@ticks])
 
-pub fn Ghost.new(take best: Frozen<Race>) -> Ghost { Ghost { best } }
+// Returns the ghost that's level in time with a race that's `ticks` in.
+pub fn Ghost.new(take best: Frozen<Race>, ticks: Size) -> Ghost {
+  claim identical(result.best, best) and result.ticks == min(ticks, best.ticks)
+
+  var ghost = Ghost { best }
+  while ghost.ticks < min(ticks, ghost.best.ticks) { ghost.tick() }
+  ghost
+}
 
 // It stays where it finished.
 pub fn Ghost.tick(edit self) {
