@@ -26,6 +26,9 @@ pub type App {
   pub readonly saving: Saving = :untried,
   // A tap waits here for the next tick.
   tapped: Contact? = none,
+  // The paces at which the player's race has had a tick. One that was only tried in a pause isn't
+  // among them.
+  paces_raced: Set<Pace> = Set(),
   // The current race is added when it's left, so that its results can be set beside the best
   // before it.
   bests: Bests = Bests.new(),
@@ -47,9 +50,10 @@ pub type App {
   } else {
     @stage is :choosing or not @bests.races.has(Category { crossing: @crossing, pace: @pace })
   }
-  // The pace changes only in the list of courses, so a race is run at one pace from start to end.
+  // The pace changes only in the list of courses or in a pause, and changing it moves nothing.
   claim every method {
-    @pace == old @pace or (old @stage is :choosing and @stage is :choosing)
+    @pace == old @pace
+      or (@stage is :choosing | :paused and @stage == old @stage and identical(@race, old @race))
   }
 
 pub fn App.new(crossing: Crossing, take bests: Bests = Bests.new()) -> App {
@@ -75,14 +79,16 @@ fn App.ghost_at(self, pace: Pace) -> Ghost? {
 }
 
 // Whether the current race has arrived, and faster than any before it on this course at this pace.
+// One that was partly run at another pace is a best at neither.
 pub fn App.is_new_best(self) -> Bool {
   if @stage is :choosing or @race.outcome() != :arrived { return false }
+  if @paces_raced.any(pace => pace != @pace) { return false }
   best = @best(@crossing) else return true
   @race.ticks < best.ticks
 }
 
 // Whether `after` are the right bests for a player who has run the race in `before`. Only their
-// own faster arrival replaces one, and none is ever lost.
+// own faster arrival, raced wholly at its pace, replaces one, and none is ever lost.
 spec fn keeps_bests(before: App, after: Bests) -> Bool {
   every category: Category {
     earlier = before.bests.races.get(category)
@@ -91,6 +97,7 @@ spec fn keeps_bests(before: App, after: Bests) -> Bool {
       and before.stage is :ending(_) | :results
       and before.race.outcome() == :arrived
       and not (earlier is some(best) and best.ticks <= before.race.ticks)
+      and every pace in before.paces_raced { pace == category.pace }
 
     if is_faster {
       after.races.get(category) is some(best) and identical(best.value, before.race)
@@ -120,7 +127,11 @@ pub fn App.note_save(edit self, is_saved: Bool) {
 
 // Nothing is carried over from the last race, or from the rival's demonstration.
 spec fn App.is_lined_up(self, crossing: Crossing) -> Bool {
-  @crossing == crossing and @race.is_at_start() and @tapped is none and @saving is :untried
+  @crossing == crossing
+    and @race.is_at_start()
+    and @tapped is none
+    and @paces_raced.is_empty()
+    and @saving is :untried
 }
 
 // Leaves the current race for the list of courses.
@@ -141,11 +152,17 @@ pub fn App.start(edit self, crossing: Crossing) {
   @stage = :racing
 }
 
-// This does nothing outside the list of courses.
+// This does nothing outside the list of courses or a pause.
 pub fn App.set_pace(edit self, pace: Pace) {
-  claim identical(self, if old @stage is :choosing { App { ..old self, pace } } else { old self })
+  claim match old @stage {
+    :choosing => identical(self, App { ..old self, pace })
+    :paused => identical(self, App { ..old self, pace, ghost: @ghost })
+    :racing | :ending(_) | :results => identical(self, old self)
+  }
 
-  if @stage is :choosing { @pace = pace }
+  if @stage is not :choosing | :paused { return }
+  if @stage is :paused { @ghost = @ghost_at(pace) }
+  @pace = pace
 }
 
 pub fn App.toggle_pause(edit self) {
@@ -188,12 +205,22 @@ pub fn App.tick(edit self) {
 
   claim identical(@bests, old @bests) and @pace == old @pace and @crossing == old @crossing
 
+  // Each tick of the player's race counts toward the pace that it ran at, and nothing else does.
+  claim every pace: Pace {
+    has_raced = old @stage is :racing and @race.ticks > old @race.ticks
+    @paces_raced.has(pace) == ((old @paces_raced).has(pace) or (has_raced and pace == @pace))
+  }
+
   match @stage {
     :choosing if @race.outcome() is none => @race.tick(rival.tap(@race))
     :choosing => @race = Race.new(@crossing.course())
     :racing => {
       @race.tick(@tapped.take())
-      if @race.ticks > 0 and edit @ghost is some(ghost) { ghost.tick() }
+      if @race.ticks > 0 {
+        @paces_raced.add(@pace)
+        if edit @ghost is some(ghost) { ghost.tick() }
+      }
+
       if @race.outcome() is not none { @stage = :ending(ending_ticks) }
     }
     :ending(0) => @stage = :results

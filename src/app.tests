@@ -149,3 +149,103 @@ test "the same taps give the same race at any pace, with or without a ghost" (
 
   expect haunted.race == alone.race
 }
+
+// Pauses, chooses each of these paces in turn while ticks go by, and goes on.
+fn App.pause_for(edit self, paces: [Pace]) {
+  @toggle_pause()
+  for pace in paces {
+    @set_pace(pace)
+    @tick()
+  }
+
+  @toggle_pause()
+}
+
+// The ticks of the bests on Morning Ripples at Slow, Steady and Full.
+fn App.best_ticks(self) -> List<Size?> {
+  all = @bests_so_far()
+  Pace.all.map(pace => all.races.get(Category { crossing: :ripples, pace })?.ticks)
+}
+
+test "a race with even one tick at another pace is a best at neither, and the next one can be" {
+  var game = App.new(:ripples)
+  has_best = each(false, true)
+  if has_best { k_on_7.play(edit game) }
+  before = game.best_ticks()
+
+  // The ticks from `start` up to `end` are at Slow, and it arrives after 327.
+  (start, end) = each((0, 1), (0, 326), (1, 327), (100, 101), (326, 327))
+  game.start(:ripples)
+  k_on_6.play_to(edit game, start)
+  game.pause_for([:slow])
+  k_on_6.play_to(edit game, end)
+  game.pause_for([:full])
+  k_on_6.finish(edit game)
+  expect game.race == k_on_6.race(:ripples) and game.pace == if end == 327 { :slow } else { :full }
+  expect not game.is_new_best() and not game.is_save_due() and game.best_ticks() == before
+
+  k_on_6.play(edit game)
+  expect game.is_new_best()
+}
+
+test "a pace that had no tick of the race doesn't keep it from being a best" {
+  var game = App.new(:ripples)
+  game.start(:ripples)
+  for _ in 0..9 { game.tick() }
+
+  // This tap waits through the pause, and so sets off at Slow.
+  if each(false, true) { game.tap(:medium) }
+  game.pause_for([:steady, :slow])
+  k_on_6.play_to(edit game, 100)
+  game.pause_for([:steady, :full])
+  game.pause_for([:slow])
+  k_on_6.finish(edit game)
+  expect game.is_save_due() and game.best_ticks() == [327, none, none]
+}
+
+test "a pause brings in the new pace's ghost, level in time, or where it finished" {
+  var game = App.new(:ripples)
+  j_on_5.play(edit game)
+  game.choose(:ripples)
+  game.set_pace(:slow)
+  k_on_6.play(edit game)
+
+  game.start(:ripples)
+  ticks = each(0, 100, 300, 340)
+  k_on_7.play_to(edit game, ticks)
+  for (pace, player) in [(Pace.full, j_on_5), (Pace.slow, k_on_6)] {
+    game.pause_for([:steady])
+    expect game.ghost is none
+    game.pause_for([pace])
+
+    var best = Race.new(Crossing.ripples.course())
+    for _ in 0..game.race.ticks { best.tick(player.tap(best)) }
+    expect game.ghost?.snake == best.snake
+    k_on_7.step(edit game)
+    best.tick(player.tap(best))
+    expect game.ghost?.snake == best.snake
+  }
+}
+
+type Tick = Int where 0 <= it < 327
+
+test "however the pace is changed, the race is the same, and is a best only if it kept to one" (
+  pauses: List<(Tick, List<Pace>)>,
+) {
+  var game = App.new(:ripples), tick_paces = List<Pace>()
+  game.start(:ripples)
+  for tick in 0..327 {
+    for (at, paces) in pauses {
+      if at == tick { game.pause_for(paces) }
+    }
+
+    tick_paces.push(game.pace)
+    k_on_6.step(edit game)
+  }
+
+  expect game.race == k_on_6.race(:ripples)
+  for pace in Pace.all {
+    expect game.best_ticks()[Int(pace)]
+      == if tick_paces.all(ran => ran == pace) { 327 } else { none }
+  }
+}

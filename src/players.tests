@@ -28,8 +28,18 @@ pub fn Player.step(self, edit game: App) {
   game.tick()
 }
 
+// Plays on until the race is this many ticks in.
+pub fn Player.play_to(self, edit game: App, ticks: Size) {
+  while game.race.ticks < ticks { @step(edit game) }
+}
+
+// Plays on to the results.
+pub fn Player.finish(self, edit game: App) {
+  while game.stage is not :results { @step(edit game) }
+}
+
 // Starts the chosen course, and plays to its results.
 pub fn Player.play(self, edit game: App) {
   game.start(game.crossing)
-  while game.stage is not :results { @step(edit game) }
+  @finish(edit game)
 }
