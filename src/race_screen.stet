@@ -70,7 +70,7 @@ fn draw_keys(edit frame: Frame, game: App) {
 }
 
 fn notice(game: App) -> Str? {
-  if game.stage is :paused { return "Paused. Tap to go on." }
+  if game.stage is :paused { return "Paused. ← → change the pace. Tap to go on." }
   if game.race.ticks == 0 {
     return "Tap j to set off, then again each time the head turns green."
   }

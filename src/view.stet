@@ -39,8 +39,8 @@ fn press(edit game: App, key: Key) -> Bool {
   match (game.stage, key) {
     (:choosing, :up | :char('k' | 'K')) => game.choose(game.crossing.after(-1))
     (:choosing, :down | :char('j' | 'J')) => game.choose(game.crossing.after(1))
-    (:choosing, :left) => game.set_pace(game.pace.slower())
-    (:choosing, :right) => game.set_pace(game.pace.faster())
+    (:choosing | :paused, :left) => game.set_pace(game.pace.slower())
+    (:choosing | :paused, :right) => game.set_pace(game.pace.faster())
     (:choosing, :enter | :char(' ')) => game.start(game.crossing)
     (:choosing, _) => return false
     (:results, :enter) => game.start(game.crossing.after(1))

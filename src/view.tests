@@ -1,10 +1,11 @@
 // A Session runs the view with no terminal.
 import extra/tui { Frame }
 import ./frames { cells, hue }
-import ./players { k_on_6 }
+import ./players { Player, j_on_5, k_on_6, k_on_7 }
 import ./rival
 import ./race
 import ./crossings
+import ./snake { Snake }
 
 const escape = "\x1b"
 const left = "\x1b[D"
@@ -285,7 +286,7 @@ test "in sixteen rows, a pause doesn't hide the green head" {
 
 fn Game.heading(edit self) -> Text { "{@render().text().lines()[0].trim()}" }
 
-test "Left and Right change the pace in the list, stop at the ends, and do nothing elsewhere" {
+test "Left and Right change the pace in the list, stop at the ends, and do nothing in a race" {
   var game = Game()
   game.press(escape)
   expect game.heading().ends_with("pace Full")
@@ -294,7 +295,7 @@ test "Left and Right change the pace in the list, stop at the ends, and do nothi
     expect game.heading().ends_with("pace {title}")
   }
 
-  game.press("\r" + right + "p" + right + "p")
+  game.press("\r" + right + "p" + "p" + right)
   expect game.heading().starts_with("Morning Ripples  Slow ")
   game.finish()
   game.press(right)
@@ -358,3 +359,163 @@ test "no dune or bush cuts off the sky in the list, on any course" {
 
 // The sky is blue, or nearly white around the sun.
 fn is_sky(color: tui.Color) -> Bool { color is :rgb(_, _, blue) and blue > 200 }
+
+// Types the player's taps until the race is this many ticks in.
+fn Game.play_to(edit self, player: Player, ticks: Size) {
+  for _ in @state.race.ticks..ticks {
+    if player.tap(@state.race) is some(contact) { @press("{keys.letter(contact)}") }
+    @wait(1)
+  }
+
+  expect @state.race.ticks == ticks
+}
+
+// Plays to the results, with no screen until then, and returns them.
+fn Game.results(edit self, player: Player) -> Frame {
+  player.finish(edit @state)
+  @render()
+}
+
+test "in a pause, Left and Right change the pace and the times, and nothing else on the screen" {
+  var game = Game()
+  game.play_to(k_on_6, 100)
+  game.press("p")
+  paused = game.render()
+  expect paused.text().lines()[2].trim() == "Paused. ← → change the pace. Tap to go on."
+  expect game.heading().ends_with(" 7.00s   rival ▽ 20.79s")
+  for (key, title, times) in [
+    (right, "Full", "7.00s   rival ▽ 20.79s"),
+    (left, "Steady", "10.00s   rival ▽ 29.70s"),
+    (left, "Slow", "14.00s   rival ▽ 41.58s"),
+    (left, "Slow", "14.00s   rival ▽ 41.58s"),
+    (right, "Steady", "10.00s   rival ▽ 29.70s"),
+  ] {
+    game.press(key)
+    game.wait(3)
+    expect game.heading().starts_with("Morning Ripples  {title} ")
+    expect game.heading().ends_with(" {times}")
+    expect game.state.stage is :paused and cells(game.render())[1..] == cells(paused)[1..]
+  }
+}
+
+test "after a pause, ten ticks take ten times the new pace's length" {
+  (before, keys, tick_ms) =
+    each(("", left + left, 140), ("", left, 100), (left + left, right + right, 70))
+
+  var game = Game()
+  game.press(escape)
+  game.press(before + "\r")
+  game.play_to(k_on_6, 100)
+  game.press("p" + keys)
+  game.wait(each(0, 3))
+  game.press(each("p", "k"))
+
+  var tick_times = List<Int>()
+  for step in 1..=tick_ms {
+    game.session.advance(10ms)
+    _ = game.render()
+    if game.state.race.ticks > 100 + tick_times.size { tick_times.push(step * 10) }
+  }
+
+  expect game.state.race.ticks == 110
+  for i in 1..10 { expect tick_times[i] - tick_times[i - 1] == tick_ms }
+}
+
+test "a pace that's chosen in a pause before the first tap is as if chosen in the list" {
+  var game = Game(), listed = Game()
+  game.press("p" + left + left + "p")
+  listed.press(escape)
+  listed.press(left + left + "\r")
+  results = game.results(k_on_6)
+  expect results.text().contains("This run   45.78s") and results.text().contains("Your best yet!")
+  expect cells(results) == cells(listed.results(k_on_6)) and game.state == listed.state
+}
+
+test "a change of pace that's undone in the same pause is as if I had only paused" {
+  var game = Game(), only_paused = Game()
+  game.play_to(k_on_6, 100)
+  game.press("p" + left)
+  game.wait(3)
+  game.press(right + "p")
+  only_paused.play_to(k_on_6, 100)
+  only_paused.press("pp")
+  results = game.results(k_on_6)
+  expect results.text().contains("This run   22.89s") and results.text().contains("Your best yet!")
+  expect cells(results) == cells(only_paused.results(k_on_6)) and game.state == only_paused.state
+}
+
+test "the ghost and the results are those of the pace that was chosen in a pause" {
+  var game = Game(), ghostless = Game(), slow = Game()
+  j_on_5.play(edit game.state)
+  game.press("rp" + left + left)
+  k_on_6.play(edit game.state)
+  game.press("rp" + right + right + "p")
+  game.play_to(k_on_7, 100)
+  game.press("p")
+  expect game.heading().contains("ghost ○ 20.02s")
+
+  game.press(left)
+  k_on_7.play_to(edit ghostless.state, 100)
+  ghostless.press("p" + left)
+  expect not game.render().text().contains("○")
+  expect cells(game.render()) == cells(ghostless.render())
+
+  // It's drawn just as in a race that was at Slow all along.
+  game.press(left)
+  slow.press("p" + left + left)
+  k_on_6.play(edit slow.state)
+  slow.press("r")
+  k_on_7.play_to(edit slow.state, 100)
+  slow.press("p")
+  expect game.heading().ends_with(" 14.00s   ghost ○ 45.78s   rival ▽ 41.58s")
+  expect game.state.ghost?.snake == snake_at(k_on_6, 100)
+  expect cells(game.render()) == cells(slow.render())
+
+  game.press("p")
+  slow.press("p")
+  results = game.results(k_on_7)
+  expect game.state.race.ticks == 347 and game.heading().starts_with("Morning Ripples  Slow ")
+  for caption in ["This run   48.58s", "Your best  45.78s", "Rival      41.58s"] {
+    expect results.text().contains(caption)
+  }
+
+  expect cells(results) == cells(slow.results(k_on_7))
+}
+
+fn snake_at(player: Player, ticks: Size) -> Snake {
+  var game = Game()
+  player.play_to(edit game.state, ticks)
+  game.state.race.snake
+}
+
+test "a pause's pace lasts through a scorching, a restart, the next course and the list" {
+  var game = Game()
+  game.state.start(:pan)
+  k_on_6.play_to(edit game.state, 200)
+  game.press("p" + left + "p")
+  game.play_to(k_on_6, 395)
+  expect game.render().text().contains("Scorched!") and game.heading().contains(" 39.50s ")
+  expect game.state.race == k_on_6.race(:pan)
+
+  _ = game.results(k_on_6)
+  (key, title) = each(("r", "Ironstone Pan"), ("\r", "The Wall"))
+  game.press(key)
+  expect game.heading().starts_with("{title}  Steady ") and game.state.race.ticks == 0
+  game.press(escape)
+  expect game.heading().ends_with("pace Steady")
+}
+
+test "Left does nothing while lined up, racing, arriving or on the results" {
+  var game = Game()
+  for (ticks, shown) in [(0, "to set off"), (100, "7.00s"), (327, "Shade at last!")] {
+    k_on_6.play_to(edit game.state, ticks)
+    game.press(left)
+    expect game.render().text().contains(shown) and game.state.pace is :full
+  }
+
+  // A race that's over can't be paused.
+  game.press("p" + left)
+  _ = game.results(k_on_6)
+  game.press(left + "p" + left)
+  expect game.heading().starts_with("Morning Ripples  Full ") and game.state.stage is :results
+}
