@@ -9,6 +9,7 @@ import ./players { Player, j_on_5, k_on_6, k_on_7 }
 
 const home_file = "home/.sidewinder-bests"
 const left = "\x1b[D"
+const right = "\x1b[C"
 
 fn at_home(story: fn()) {
   scenarios.run(
@@ -140,6 +141,28 @@ test "the demonstration, a scorching and an abandoned race save nothing" with sc
     _ = press(game, "\x1b")
     quit(game)
     expect read_file_bytes(home_file) is none and listed_bests() == ["", "", ""]
+  })
+}
+
+test "a race is saved at the pace of all its ticks, and one of mixed paces isn't" with scenarios {
+  at_home(() => {
+    game = open_game()
+    _ = press(game, "\rp" + left + "p")
+    expect finish(game, k_on_6, :steady).contains("Your best yet!")
+    saved = read_file_bytes(home_file)
+
+    // Its last tap is in tick 281, and it arrives in tick 286.
+    _ = press(game, "rp" + left + "p")
+    play(game, j_on_5, :slow, 283)
+    expect press(game, "p" + right).contains("ghost ○ 32.70s")
+    game.type_text("p")
+    wait(3s)
+    mixed = screen(game)
+    expect mixed.contains("This run   28.60s") and mixed.contains("Your best  32.70s")
+    expect not mixed.contains("Your best yet!") and not mixed.contains("Not saved")
+    expect press(game, "r").contains("ghost ○ 32.70s")
+    quit(game)
+    expect read_file_bytes(home_file) == saved and listed_bests() == ["", "32.70s", ""]
   })
 }
 

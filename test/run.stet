@@ -31,6 +31,11 @@ fn main() {
   wait_for(terminal, edit screen, "Morning Ripples")
   terminal.add("\r".bytes)
   wait_for(terminal, edit screen, "set off")
+  terminal.add("p\x1b[D".bytes)
+  wait_for(terminal, edit screen, "Morning Ripples  Steady")
+  wait_for(terminal, edit screen, "Paused. ← → change the pace. Tap to go on.")
+  terminal.add("\x1b[C".bytes)
+  wait_for(terminal, edit screen, "Morning Ripples  Full")
   terminal.add("k".bytes)
   wait_for(terminal, edit screen, "grip ▓▓▓▓▓▓▓▓▓▓··")
 
