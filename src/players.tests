@@ -12,6 +12,9 @@ pub const j_on_5 = Player { contact: :short, swing: 5 }
 pub const k_on_6 = Player { contact: :medium, swing: 6 }
 pub const k_on_7 = Player { contact: :medium, swing: 7 }
 
+// This is scorched there after 280.
+pub const l_on_6 = Player { contact: :long, swing: 6 }
+
 pub fn Player.tap(self, current: Race) -> Contact? {
   if current.ticks == 0 or current.snake.head == :swinging(@swing) { @contact } else { none }
 }

@@ -5,11 +5,12 @@ import ./crossings { Crossing }
 import ./keys
 import ./main
 import ./pace { Pace }
-import ./players { Player, j_on_5, k_on_6, k_on_7 }
+import ./players { Player, j_on_5, k_on_6, k_on_7, l_on_6 }
 
 const home_file = "home/.sidewinder-bests"
 const left = "\x1b[D"
 const right = "\x1b[C"
+const ctrl_c = "\x03"
 
 fn at_home(story: fn()) {
   scenarios.run(
@@ -63,10 +64,16 @@ fn finish(game: HostProcess, player: Player, pace: Pace, crossing: Crossing = :r
   screen(game)
 }
 
-fn quit(game: HostProcess) {
-  game.type_text("q")
-  expect game.wait_for_exit(1s) == 0
+// Returns the exit code, and what's printed once the terminal has been put back.
+fn quit_by(game: HostProcess, key: Str) -> (Int?, Text) {
+  game.type_text(key)
+  code = game.wait_for_exit(1s)
+  output = game.terminal_output()
+  printed = output.cut_text("\x1b[?1049l").1 else panic("the terminal wasn't put back")
+  (code, printed.replace("\r", ""))
 }
+
+fn quit(game: HostProcess) { expect quit_by(game, "q") == (0, "") }
 
 // Returns the bests that a new game lists, at Full, Steady and Slow.
 fn listed_bests(arguments: Str = "") -> List<Text> {
@@ -212,7 +219,59 @@ test "with no home folder and no file, a best isn't saved, and play goes on" wit
     _ = press(game, "\r")
     expect finish(game, j_on_5, :full).contains("Not saved")
     expect press(game, "r").contains("ghost ○ 20.02s")
-    quit(game)
+    expect quit_by(game, "q") == (1, "sidewinder: your bests weren't saved\n")
+  })
+}
+
+test "quitting as the snake arrives says that its best wasn't saved, and where" with scenarios {
+  at_home(() => {
+    (key, code) = each(("q", 1), (ctrl_c, 130))
+    file = each("new/b", "new/my bests")
+    game = open_game("--bests '{file}'")
+    _ = press(game, "\r")
+    play(game, k_on_6, :full, 327)
+    expect screen(game).contains("Shade at last!")
+    expect quit_by(game, key) == (code, "sidewinder: your bests weren't saved in {file}\n")
+    expect read_file_bytes(file) is none
+  })
+}
+
+test "quitting before any arrival prints nothing, even with nowhere to save" with scenarios {
+  at_home(() => {
+    (key, code) = each(("q", 0), (ctrl_c, 130))
+    game = open_game("--bests new/b")
+    _ = press(game, "\r")
+    play(game, k_on_6, :full, 20)
+    expect quit_by(game, key) == (code, "")
+  })
+}
+
+test "all results say Not saved until a save works, as one may at a scorching" with scenarios {
+  at_home(() => {
+    game = open_game("--bests new/b")
+    for player in [k_on_6, k_on_7] {
+      _ = press(game, if player == k_on_6 { "\r" } else { "r" })
+      expect finish(game, player, :full).contains("Not saved")
+    }
+
+    write_file("new/other", "")
+    _ = press(game, "r")
+    results = finish(game, l_on_6, :full)
+    expect results.contains("This run   scorched") and not results.contains("Not saved")
+    game.signal(:kill)
+    expect listed_bests("--bests new/b") == ["22.89s", "", ""]
+  })
+}
+
+test "quitting saves a best that couldn't be saved before, and prints nothing" with scenarios {
+  at_home(() => {
+    (key, code) = each(("q", 0), (ctrl_c, 130))
+    game = open_game("--bests new/b")
+    _ = press(game, "\r")
+    expect finish(game, k_on_6, :full).contains("Not saved")
+    write_file("new/other", "")
+    expect quit_by(game, key) == (code, "")
+    expect listed_bests("--bests new/b") == ["22.89s", "", ""]
   })
 }
 
