@@ -55,6 +55,10 @@ pub type App {
     @pace == old @pace
       or (@stage is :choosing | :paused and @stage == old @stage and identical(@race, old @race))
   }
+  // Only a save that works makes up for one that failed.
+  claim every method except [note_save] {
+    if old @saving is :failed { @saving is :failed or @is_save_due() }
+  }
 
 pub fn App.new(crossing: Crossing, take bests: Bests = Bests.new()) -> App {
   App {

@@ -1,8 +1,11 @@
 // These tests open whole games on a simulated machine, which keeps its files between them.
 import extra/tui
-import server/scenarios { HostProcess, read_file_bytes, start_command, wait, write_file }
+import server/scenarios {
+  HostProcess, read_file_bytes, remove_file, start_command, wait, write_file,
+}
 import ./crossings { Crossing }
 import ./keys
+import ./lettering { seconds }
 import ./main
 import ./pace { Pace }
 import ./players { Player, j_on_5, k_on_6, k_on_7, l_on_6 }
@@ -272,6 +275,63 @@ test "quitting saves a best that couldn't be saved before, and prints nothing" w
     write_file("new/other", "")
     expect quit_by(game, key) == (code, "")
     expect listed_bests("--bests new/b") == ["22.89s", "", ""]
+  })
+}
+
+type Racer = j_on_5 | k_on_6 | k_on_7 | l_on_6
+
+fn Racer.player(self) -> Player { [j_on_5, k_on_6, k_on_7, l_on_6][Int(self)] }
+
+// How far a race is played before it's left.
+type Reach = halfway | last_tick | results
+
+data Round { racer: Racer, reach: Reach, can_save: Bool, leaves_by_list: Bool }
+
+// Until it's mended, every save fails. A game that's already open still has its bests.
+fn set_damaged(edit kept: List<u8>?, is_damaged: Bool) {
+  contents = read_file_bytes(home_file)
+  if contents != "damaged".bytes { kept = contents }
+  if is_damaged { return write_file(home_file, "damaged") }
+  if kept is some(good) { write_file(home_file, good) } else { remove_file(home_file) }
+}
+
+test "whichever saves fail, my best is saved when I quit, or else I'm told" (
+  rounds: [Round; 3],
+  can_save_at_last: Bool,
+  by_ctrl_c: Bool,
+) with scenarios {
+  set_time_limit(120s)
+  at_home(() => {
+    game = open_game()
+    var kept: List<u8>? = none, fastest: Size? = none, saved: Size? = none
+    _ = press(game, "\r")
+    for round in rounds {
+      _ = press(game, if round.leaves_by_list { "\x1b" } else { "r" })
+      if round.leaves_by_list { _ = press(game, "\r") }
+      set_damaged(edit kept, not round.can_save)
+      player = round.racer.player()
+      whole = player.race(:ripples)
+      play(game, player, :full, if round.reach is :halfway { 100 } else { whole.ticks })
+      if round.reach is :halfway { continue }
+
+      if whole.outcome() == :arrived { fastest = min(fastest else whole.ticks, whole.ticks) }
+      if round.can_save { saved = fastest }
+      if round.reach is :results {
+        wait(Pace.full.time(20))
+        expect screen(game).contains("Not saved") == (saved != fastest)
+      }
+    }
+
+    set_damaged(edit kept, not can_save_at_last)
+    if can_save_at_last { saved = fastest }
+    (code, printed) = quit_by(game, if by_ctrl_c { ctrl_c } else { "q" })
+    is_lost = saved != fastest
+    expect printed
+      == if is_lost { "sidewinder: your bests weren't saved in {home_file}\n" } else { "" }
+    expect code == if by_ctrl_c { 130 } else if is_lost { 1 } else { 0 }
+
+    set_damaged(edit kept, false)
+    expect listed_bests() == [saved.map(ticks => seconds(Pace.full.time(ticks))) else "", "", ""]
   })
 }
 
