@@ -1,6 +1,8 @@
 # Notes
 
 ## Open questions about the spec
+- **Should a signal or a closed terminal also try to save an unsaved best?** The ticket names only
+  `q` and Ctrl-C, so those others still end the game with no further try and no message.
 - **Should a race that was run at more than one pace count as a best?** The ticket that lets a pause
   change the pace doesn't say. By rule 9 it doesn't, at any pace, however fast it was. Otherwise a
   race at Slow with its last tick at Full could replace a real best at Full for good. Its results
@@ -21,6 +23,7 @@
    it exactly.
 10. A saved best is never lost or made slower, whenever the game is stopped.
 11. A paused race stands still until I go on.
+12. When I quit by `q` or Ctrl-C, every best is saved, or I'm told that it isn't.
 
 ## Other rules that a player would notice
 - A tap takes effect at the next tick. If there are two, the later one counts.
@@ -42,10 +45,11 @@
 - The slope that counts is the steepest under a planted segment, or in a tie the one nearest the
   head. The snake can slip on the way down too, and then slides forward.
 - The rival plays by the same rules, on sand of its own, and runs the same race every time.
-- Only a faster arrival replaces a best, and only that leads to a save. "Not saved" is shown on the
-  results of the race whose save failed, and quitting doesn't try again.
+- Only a faster arrival replaces a best. With no best unsaved, nothing is written. Restarting or
+  leaving a race doesn't try a save again.
 - A save fails if the file has been damaged since the game opened, or if another game keeps it
-  locked for three seconds. The file is left as it is, and no folder is ever made for it.
+  locked for three seconds, during which the screen stands still. The file is left as it is, and no
+  folder is ever made for it.
 - An empty file is a damaged one.
 - An open game doesn't pick up the bests that another saves, so it can say "Your best yet!" of a
   time that the other has beaten.

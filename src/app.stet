@@ -13,8 +13,8 @@ const ending_ticks = 16
 // While the player is choosing, the race is the rival's demonstration.
 pub type Stage = choosing | racing | paused | ending(ticks_left: Size) | results
 
-// What came of saving the current race, if it's a new best.
-pub type Saving = untried | saved | failed
+// Whether every best is saved, or else a save is due, or the last one failed.
+pub type Saving = saved | due | failed
 
 pub type App {
   pub readonly crossing: Crossing,
@@ -23,7 +23,7 @@ pub type App {
   pub readonly rival: Frozen<rival.Run>,
   pub readonly ghost: Ghost? = none,
   pub readonly stage: Stage = :choosing,
-  pub readonly saving: Saving = :untried,
+  pub readonly saving: Saving = :saved,
   // A tap waits here for the next tick.
   tapped: Contact? = none,
   // The paces at which the player's race has had a tick. One that was only tried in a pause isn't
@@ -55,9 +55,11 @@ pub type App {
     @pace == old @pace
       or (@stage is :choosing | :paused and @stage == old @stage and identical(@race, old @race))
   }
-  // Only a save that works makes up for one that failed.
+  // A new best is unsaved until a save works, whatever is raced or left meanwhile.
   claim every method except [note_save] {
-    if old @saving is :failed { @saving is :failed or @is_save_due() }
+    if old @saving is not :saved or (@is_new_best() and not (old self).is_new_best()) {
+      @saving is not :saved
+    }
   }
 
 pub fn App.new(crossing: Crossing, take bests: Bests = Bests.new()) -> App {
@@ -120,35 +122,28 @@ pub fn App.bests_so_far(self) -> Bests {
   all
 }
 
-// This is true from the tick in which a new best arrives, until `note_save` is called.
-pub fn App.is_save_due(self) -> Bool { @saving is :untried and @is_new_best() }
-
 pub fn App.note_save(edit self, is_saved: Bool) {
   claim identical(self, App { ..old self, saving: if is_saved { :saved } else { :failed } })
 
   @saving = if is_saved { :saved } else { :failed }
 }
 
-// Nothing is carried over from the last race, or from the rival's demonstration.
+// Nothing of the last race is carried over, or of the rival's demonstration.
 spec fn App.is_lined_up(self, crossing: Crossing) -> Bool {
-  @crossing == crossing
-    and @race.is_at_start()
-    and @tapped is none
-    and @paces_raced.is_empty()
-    and @saving is :untried
+  @crossing == crossing and @race.is_at_start() and @tapped is none and @paces_raced.is_empty()
 }
 
 // Leaves the current race for the list of courses.
 pub fn App.choose(edit self, crossing: Crossing) {
-  claim keeps_bests(old self, @bests) and @pace == old @pace
+  claim keeps_bests(old self, @bests) and @pace == old @pace and @saving == old @saving
   claim @is_lined_up(crossing) and @stage is :choosing
 
-  self = App { ..App.new(crossing, @bests_so_far()), pace: @pace }
+  self = App { ..App.new(crossing, @bests_so_far()), pace: @pace, saving: @saving }
 }
 
 // Leaves the current race, and lines up for a new one.
 pub fn App.start(edit self, crossing: Crossing) {
-  claim keeps_bests(old self, @bests) and @pace == old @pace
+  claim keeps_bests(old self, @bests) and @pace == old @pace and @saving == old @saving
   claim @is_lined_up(crossing) and @stage is :racing
 
   @choose(crossing)
@@ -215,6 +210,13 @@ pub fn App.tick(edit self) {
     @paces_raced.has(pace) == ((old @paces_raced).has(pace) or (has_raced and pace == @pace))
   }
 
+  // A save falls due as a race arrives or is scorched, exactly if some best is unsaved.
+  claim if old @stage is :racing and @race.outcome() is not none {
+    @saving == if @is_new_best() or old @saving is not :saved { :due } else { :saved }
+  } else {
+    @saving == old @saving
+  }
+
   match @stage {
     :choosing if @race.outcome() is none => @race.tick(rival.tap(@race))
     :choosing => @race = Race.new(@crossing.course())
@@ -225,7 +227,10 @@ pub fn App.tick(edit self) {
         if edit @ghost is some(ghost) { ghost.tick() }
       }
 
-      if @race.outcome() is not none { @stage = :ending(ending_ticks) }
+      if @race.outcome() is not none {
+        @stage = :ending(ending_ticks)
+        if @is_new_best() or @saving is :failed { @saving = :due }
+      }
     }
     :ending(0) => @stage = :results
     :ending(ticks_left) => @stage = :ending(ticks_left - 1)

@@ -171,6 +171,7 @@ test "a race with even one tick at another pace is a best at neither, and the ne
   var game = App.new(:ripples)
   has_best = each(false, true)
   if has_best { k_on_7.play(edit game) }
+  game.note_save(true)
   before = game.best_ticks()
 
   // The ticks from `start` up to `end` are at Slow, and it arrives after 327.
@@ -182,7 +183,7 @@ test "a race with even one tick at another pace is a best at neither, and the ne
   game.pause_for([:full])
   k_on_6.finish(edit game)
   expect game.race == k_on_6.race(:ripples) and game.pace == if end == 327 { :slow } else { :full }
-  expect not game.is_new_best() and not game.is_save_due() and game.best_ticks() == before
+  expect not game.is_new_best() and game.saving is :saved and game.best_ticks() == before
 
   k_on_6.play(edit game)
   expect game.is_new_best()
@@ -200,7 +201,7 @@ test "a pace that had no tick of the race doesn't keep it from being a best" {
   game.pause_for([:steady, :full])
   game.pause_for([:slow])
   k_on_6.finish(edit game)
-  expect game.is_save_due() and game.best_ticks() == [327, none, none]
+  expect game.saving is :due and game.best_ticks() == [327, none, none]
 }
 
 test "a pause brings in the new pace's ghost, level in time, or where it finished" {

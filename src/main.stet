@@ -5,6 +5,8 @@ import cli
 import io
 import screen_io { ScreenIo }
 import settings
+import system
+import tasks
 import terminal
 import extra/term_ui as ui
 import ./app { App }
@@ -26,22 +28,31 @@ claim never uses files except [files.read, bests_file.save]
 // How long the program has to finish after a signal such as SIGTERM.
 const time_to_stop = 5s
 
+type Exit = quit | ctrl_c | signal
+
 // Takes over the terminal, runs the view until it ends, and then puts the terminal back.
-fn run_on_screen(edit app: App, file: Path?) -> ui.Ending {
+fn run_on_screen(edit app: App, file: Path?) -> Exit {
   available = TerminalColors { support: terminal.palette(:output) }
-  (ending, received) = terminal.full_screen(time_to_stop, screen => with ScreenIo = screen.io() {
-    ui.run(
+  (exit, received) = terminal.full_screen(time_to_stop, screen => with ScreenIo = screen.io() {
+    ending = ui.run(
       edit app,
       ui.Options { uses_mouse: false, uses_alt: false },
       (edit draft, edit provider) => with ui.View = edit provider, Colors = available {
         view.show(edit draft, file)
       },
     )
+
+    if tasks.is_canceled() { return Exit.signal }
+
+    // This may wait for another game. Once the terminal is back, a second Ctrl-C could cut it
+    // short.
+    if app.saving is not :saved { view.save(edit app, file) }
+    if ending is :quit { Exit.quit } else { Exit.ctrl_c }
   })
 
   // If a signal stopped the program, it exits by that signal once main has returned.
   if received is some(signal) { Signals.exit_with_signal(signal) }
-  ending
+  exit
 }
 
 pub fn main() -> u8 {
@@ -60,12 +71,20 @@ pub fn main() -> u8 {
   }
 
   var app = App.new(:ripples, saved)
-  ending = run_on_screen(edit app, file) catch e {
+  exit = run_on_screen(edit app, file) catch e {
     return io.report(1, "sidewinder: can't use the terminal: {e}")
   }
 
-  match ending {
-    :quit => 0
-    :interrupted => 130  // as a shell reports Ctrl-C
+  // 130 is how a shell reports Ctrl-C.
+  match exit {
+    :quit if app.saving is :saved => 0
+    :quit => report_unsaved(1, file)
+    :ctrl_c if app.saving is not :saved => report_unsaved(130, file)
+    :ctrl_c | :signal => 130
   }
+}
+
+fn report_unsaved(code: u8, file: Path?) -> u8 {
+  place = if file is some(path) { " in {path.display()}" } else { "" }
+  io.report(code, "sidewinder: your bests weren't saved{system.unquoted_line(place)}")
 }

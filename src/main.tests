@@ -42,7 +42,9 @@ test "a whole race is played in real time at each pace, and its results are show
   }
 
   Stdin.after(tick_time * rehearsal.ticks + 3s, "q")
-  expect main() == 0
+
+  // There's no home folder to save the best in.
+  expect main() == 1 and Log.lines == ["sidewinder: your bests weren't saved"]
   expect Stdout.out.contains("A dead heat.")
 }
 

@@ -335,6 +335,30 @@ test "whichever saves fail, my best is saved when I quit, or else I'm told" (
   })
 }
 
+test "a signal ends the game with no further try at saving" with scenarios {
+  at_home(() => {
+    game = open_game("--bests new/b")
+    _ = press(game, "\r")
+    expect finish(game, k_on_6, :full).contains("Not saved")
+    write_file("new/other", "")
+    game.signal(:term)
+    expect game.wait_for_exit(1s) == 143 and read_file_bytes("new/b") is none
+  })
+}
+
+test "with nothing unsaved, neither a race's end nor quitting writes anything" with scenarios {
+  at_home(() => {
+    game = open_game()
+    _ = press(game, "\r")
+    _ = finish(game, k_on_6, :full)
+    remove_file(home_file)
+    _ = press(game, "r")
+    expect not finish(game, each(k_on_7, l_on_6), :full).contains("Not saved")
+    quit(game)
+    expect read_file_bytes(home_file) is none
+  })
+}
+
 test "whatever fails as a faster snake arrives, the saved bests are no worse" with scenarios {
   set_time_limit(120s)
   at_home(() => {

@@ -2,7 +2,6 @@
 import extra/term_ui as ui
 import extra/tui { Key }
 import ./app { App }
-import ./bests { Bests }
 import ./bests_file
 import ./keys
 import ./menu_screen
@@ -25,13 +24,18 @@ pub fn show(edit game: App, file: Path?) {
 // A new best is saved in the tick that it arrives, and so before the player sees that it has.
 fn tick(edit game: App, file: Path?) {
   game.tick()
-  if game.is_save_due() { game.note_save(save(file, game.bests_so_far())) }
+  if game.saving is :due { save(edit game, file) }
 }
 
-// Returns false if they weren't saved. Play goes on, whatever the reason.
-fn save(file: Path?, all: Bests) -> Bool {
-  bests_file.save(file else return false, all) catch _ { return false }
-  true
+// Tries to save all of the game's bests. Play goes on, whatever goes wrong.
+pub fn save(edit game: App, file: Path?) {
+  // They count as saved only if they really were.
+  claim (game.saving is :saved) == (bests_file.save returned _)
+  claim before bests_file.save(_, ours) { identical(ours, (old game).bests_so_far()) }
+
+  path = file else return game.note_save(false)
+  bests_file.save(path, game.bests_so_far()) catch _ { return game.note_save(false) }
+  game.note_save(true)
 }
 
 // Returns false if the key does nothing here.
