@@ -1,3 +1,4 @@
+import ./crossings { Crossing }
 import ./frames { Cell, cells, hue }
 import ./head { Contact }
 import ./players { Player, k_on_6 }
@@ -201,4 +202,45 @@ test "the same taps leave the same trail, tallies and advice at any pace" {
 
   slipped = seconds(full.race.tally.slips * if pace is :slow { 140ms } else { 100ms })
   expect lines_of(slower).any(line => line.starts_with("This run") and line.ends_with(" {slipped}"))
+}
+
+const rushing = "You're rushing. Let the head swing until it turns green."
+const tap_early = "On a white l! stretch, tap l early in the green."
+const change_key = "Grip takes two strides to build, so change to the band's key before a climb."
+const use_j = "Contact soaks up heat. Use j wherever it holds."
+const use_j_and_rest = "Contact soaks up heat. Use j wherever it holds, and rest under any bush."
+const go_faster = "A clean rhythm. To go faster, follow the band's keys, and slide down on j."
+
+test "the advice names the player's own mistake, whether they arrived or were scorched" {
+  (crossing, contact, swing, outcome, ticks, expected) = each(
+    (Crossing.ripples, Contact.short, 3, race.Outcome.scorched, 489, rushing),
+    (Crossing.ripples, Contact.long, 6, race.Outcome.scorched, 280, use_j),
+    (Crossing.pan, Contact.medium, 6, race.Outcome.scorched, 395, use_j_and_rest),
+    (Crossing.ripples, Contact.short, 5, race.Outcome.arrived, 286, go_faster),
+    (Crossing.wall, Contact.long, 7, race.Outcome.scorched, 270, tap_early),
+    (Crossing.wall, Contact.medium, 7, race.Outcome.scorched, 325, change_key),
+    (Crossing.saddle, Contact.medium, 6, race.Outcome.arrived, 440, change_key),
+  )
+
+  var game = App.new(crossing)
+  game.set_pace(each(Pace.all))
+  Player { contact, swing }.play(edit game)
+  expect game.race.outcome() == outcome and game.race.ticks == ticks
+  expect lines_of(game)[22] == expected
+}
+
+test "a player who changed to l in time, and slid on the white stretch, is told to tap earlier" {
+  var game = App.new(:wall)
+  game.start(:wall)
+  while game.stage is not :results {
+    tick = game.race.ticks
+    if tick is 0 | 9 | 18 | 27 | 36 { game.tap(:short) }
+    if 45 <= tick <= 241 and (tick - 45) % 14 == 0 { game.tap(:long) }
+    if tick >= 331 and (tick - 331) % 14 == 0 { game.tap(:long) }
+    game.tick()
+  }
+
+  lines = lines_of(game)
+  expect lines.any(line => line.starts_with("This run   42.91s"))
+  expect game.race.tally.backslides == 33 and lines[22] == tap_early
 }
