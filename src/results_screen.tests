@@ -3,6 +3,7 @@ import ./frames { Cell, cells, hue }
 import ./head { Contact }
 import ./players { Player, k_on_6 }
 import ./rival
+import ./snake
 
 // Races the first course to its results, with each tap `swing` ticks into a swing. It uses the
 // contact that's hinted, unless it keeps to `only`.
@@ -243,4 +244,90 @@ test "a player who changed to l in time, and slid on the white stretch, is told 
   lines = lines_of(game)
   expect lines.any(line => line.starts_with("This run   42.91s"))
   expect game.race.tally.backslides == 33 and lines[22] == tap_early
+}
+
+const dragging = "You're dragging. Tap as the head slows, before it stops."
+
+// What an onlooker sees of a race, who reads neither its tally nor its footing.
+type Seen {
+  early: Int = 0,
+  on_beat: Int = 0,
+  late: Int = 0,
+  // The slope that it slid down, for each tick that it slid backward.
+  slides: List<Int> = [],
+}
+
+fn Seen.watch(edit self, edit current: Race, tap: Contact?) {
+  if tap is not none and current.snake.head is :swinging(swing) {
+    if swing < 5 { @early += 1 } else if swing <= 7 { @on_beat += 1 } else { @late += 1 }
+  }
+
+  head = current.snake.segments[0].position
+  current.tick(tap)
+  slide = current.snake.segments[1].position - head - snake.slant
+  planted = current.snake.segments.filter(segment => segment.is_planted)
+  slopes = planted.map(segment => current.course.ground_under(segment.position - slide).slope)
+  if slide < 0 { @slides.push(slopes.max() else panic("nothing is planted")) }
+}
+
+fn Seen.advice(self, crossing: Crossing, outcome: race.Outcome?) -> Str {
+  if (@early + @late) * 5 > @early + @on_beat + @late {
+    return if @early > @late { rushing } else { dragging }
+  }
+
+  if @slides.size > 21 {
+    return if @slides.count(slope => slope is 11 | 12) > @slides.size / 2 {
+      tap_early
+    } else {
+      change_key
+    }
+  }
+
+  if outcome == :arrived {
+    go_faster
+  } else if crossing is :ripples {
+    use_j
+  } else {
+    use_j_and_rest
+  }
+}
+
+// Taps on `swing`, but every `slip_every` strides on `slip`. With no contact, it follows the band.
+data Habit { contact: Contact?, swing: Int, slip: Int, slip_every: Int }
+
+fn habits() -> List<Habit> {
+  var found = List<Habit>()
+  for contact in [none] + Contact.all.map(one => some(one)) {
+    for swing in 5..=7 {
+      for (slip, slip_every) in [(swing, 1), (3, 1), (9, 1), (4, 4), (4, 5), (8, 5), (8, 6)] {
+        found.push(Habit { contact, swing, slip, slip_every })
+      }
+    }
+  }
+
+  found
+}
+
+test "on any course and with any habit, the advice is the first that fits what an onlooker saw" {
+  var given = Set<Text>()
+  for crossing in Crossing.all {
+    for habit in habits() {
+      var current = Race.new(crossing.course()), seen = Seen {}, strides = 0
+
+      // A snake that can't climb out of a bush's shade never finishes.
+      while current.outcome() is none and current.ticks < 1500 {
+        swing = if strides % habit.slip_every == 0 { habit.slip } else { habit.swing }
+        is_due = current.ticks == 0 or current.snake.head == :swinging(swing)
+        contact = habit.contact else rival.contact_for(rival.coming_demand(current))
+        seen.watch(edit current, if is_due { contact } else { none })
+        if is_due { strides += 1 }
+      }
+
+      if current.outcome() is none { continue }
+      expect advice(current) == seen.advice(crossing, current.outcome())
+      given.add(advice(current))
+    }
+  }
+
+  expect given.size == 7
 }
