@@ -9,6 +9,9 @@ pub fn column_at(position: Int) -> Int { position.floor_div(steps_per_column) }
 // How many planted segments it takes to hold on. It's positive uphill and negative downhill.
 pub type Slope = Int where -12 <= it <= 12
 
+// Whether even a long contact holds this slope only if it's tapped early in the green.
+pub fn needs_early_tap(slope: Slope) -> Bool { slope.abs() > 10 }
+
 // `warmth` is the heat that a segment gains in each tick that it touches the surface.
 pub table Surface | warmth: Int {
   shade           | -12
@@ -40,6 +43,9 @@ pub fn Course.new(stretches: [Stretch]) -> Course {
 
 // The first column of the far shade.
 pub fn Course.length(self) -> Size { @columns.size }
+
+// The shade at either end doesn't count.
+pub fn Course.has_bush(self) -> Bool { @columns.any(ground => ground.surface is :shade) }
 
 // The shade at either end goes on for ever.
 pub fn Course.ground(self, column: Int) -> Ground {

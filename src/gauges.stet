@@ -1,6 +1,6 @@
 // What the player has to watch: the beat, the grip and the heat, and which contact a slope needs.
 import extra/tui { Frame, Run }
-import ./course { Course, Slope }
+import ./course { Course, needs_early_tap }
 import ./head { Contact, Head, Timing, beat_end, beat_start, max_flow }
 import ./heat { Heat, max_heat }
 import ./keys
@@ -99,10 +99,7 @@ fn warmth(level: Heat) -> List<Run> {
   ]
 }
 
-// Whether even a long contact holds this slope only if it's tapped early in the green.
-fn needs_early_tap(slope: Slope) -> Bool { slope.abs() > 10 }
-
-// The band's mark for such a slope, and what it means.
+// The band's mark for a slope that needs an early tap, and what it means.
 pub const early_tap_key: (Str, Str) = ("l!", "tap l early in the green")
 
 // Whether the band has that mark, in this many columns from `left` on.

@@ -1,5 +1,5 @@
 import colors
-import ./course { sand }
+import ./course { Slope, sand }
 import ./frames { cells }
 
 fn text(runs: [Run]) -> Text { runs.map(run => run.text).join("") }

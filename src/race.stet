@@ -1,6 +1,6 @@
 // One crossing of a course, from shade to shade. It's moved on a tick at a time, and reads no
 // clock.
-import ./course { Course, column_at }
+import ./course { Course, column_at, needs_early_tap }
 import ./head { Contact, Timing }
 import ./heat { max_heat }
 import ./snake { Snake, segment_count }
@@ -16,6 +16,8 @@ pub data Tally {
   // How many ticks were spent slipping, and how many of those lost ground.
   slips: Size = 0,
   backslides: Size = 0,
+  // How many of those were down a slope that needs an early tap.
+  steep_backslides: Size = 0,
 }
 
 // The share of taps that were on the beat, in percent. It's none before there's one to judge.
@@ -167,6 +169,10 @@ pub fn Race.tick(edit self, tap: Contact?) {
     and @tally.slips == old @tally.slips + one_if(is_on and @snake.footing.slide() != 0)
     and @tally.backslides == old @tally.backslides + one_if(is_on and @snake.footing.slide() < 0)
 
+  claim @tally.steep_backslides
+    == old @tally.steep_backslides
+      + one_if(is_on and @snake.footing.slide() < 0 and @snake.footing.slope >= 11)
+
   if @outcome() is not none or (@ticks == 0 and tap is none) { return }
   if tap is not none {
     @last_timing = @timing()
@@ -177,7 +183,11 @@ pub fn Race.tick(edit self, tap: Contact?) {
   is_slipping = @snake.footing.is_slipping()
   @trail.press(@snake.segments, is_slipping)
   if is_slipping { @tally.slips += 1 }
-  if @snake.footing.slide() < 0 { @tally.backslides += 1 }
+  if @snake.footing.slide() < 0 {
+    @tally.backslides += 1
+    if needs_early_tap(@snake.footing.slope) { @tally.steep_backslides += 1 }
+  }
+
   @taps.push(tap)
   @ticks += 1
 }

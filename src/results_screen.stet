@@ -114,16 +114,21 @@ fn legend() -> List<Run> {
   ]
 }
 
-// Names what cost the most.
 fn advice(shown: Race) -> Str {
-  if shown.outcome() == :scorched {
+  if mistake(shown.tally) is some(remedy) { return remedy }
+  if shown.outcome() == :arrived {
+    return "A clean rhythm. To go faster, follow the band's keys, and slide down on j."
+  }
+
+  if shown.course.has_bush() {
     return "Contact soaks up heat. Use j wherever it holds, and rest under any bush."
   }
 
-  advice_for(shown.tally)
+  "Contact soaks up heat. Use j wherever it holds."
 }
 
-fn advice_for(tally: Tally) -> Str {
+// Missed beats and slides keep a snake in the sun, so they come before any advice on heat.
+fn mistake(tally: Tally) -> Str? {
   misses = tally.early + tally.late
   if misses * 4 > tally.on_beat {
     if tally.early > tally.late {
@@ -133,16 +138,10 @@ fn advice_for(tally: Tally) -> Str {
     return "You're dragging. Tap as the head slows, before it stops."
   }
 
-  if tally.backslides > few_backslides {
-    return "Grip takes two strides to build, so change to k or l before a climb."
+  if tally.backslides <= few_backslides { return none }
+  if tally.steep_backslides * 2 > tally.backslides {
+    return "On a white l! stretch, tap l early in the green."
   }
 
-  "A clean rhythm. To go faster, tap early in the green, and slide down on j."
+  "Grip takes two strides to build, so change to the band's key before a climb."
 }
-
-expect advice_for(Tally { early: 9, on_beat: 20, late: 2 }).contains("rushing")
-expect advice_for(Tally { early: 2, on_beat: 20, late: 9 }).contains("dragging")
-expect advice_for(Tally { on_beat: 20, slips: 40, backslides: 40 }).contains("before a climb")
-expect advice_for(Tally { on_beat: 20, late: 1, slips: 40, backslides: 4 }).contains("clean")
-expect advice_for(Tally { on_beat: 20, slips: 21, backslides: 21 }).contains("clean")
-expect advice_for(Tally { on_beat: 20, slips: 22, backslides: 22 }).contains("before a climb")

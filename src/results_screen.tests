@@ -206,6 +206,7 @@ test "the same taps leave the same trail, tallies and advice at any pace" {
 }
 
 const rushing = "You're rushing. Let the head swing until it turns green."
+const dragging = "You're dragging. Tap as the head slows, before it stops."
 const tap_early = "On a white l! stretch, tap l early in the green."
 const change_key = "Grip takes two strides to build, so change to the band's key before a climb."
 const use_j = "Contact soaks up heat. Use j wherever it holds."
@@ -230,6 +231,27 @@ test "the advice names the player's own mistake, whether they arrived or were sc
   expect lines_of(game)[22] == expected
 }
 
+expect mistake(Tally { early: 9, on_beat: 20, late: 2 }) == rushing
+expect mistake(Tally { early: 2, on_beat: 20, late: 9 }) == dragging
+expect mistake(Tally { early: 5, on_beat: 20 }) is none
+expect mistake(Tally { early: 6, on_beat: 20, slips: 40, backslides: 40 }) == rushing
+expect mistake(Tally { on_beat: 20, slips: 40, backslides: 40 }) == change_key
+expect mistake(Tally { on_beat: 20, late: 1, slips: 40, backslides: 4 }) is none
+expect mistake(Tally { on_beat: 20, slips: 21, backslides: 21, steep_backslides: 21 }) is none
+expect mistake(Tally { on_beat: 20, slips: 22, backslides: 22, steep_backslides: 11 }) == change_key
+expect mistake(Tally { on_beat: 20, slips: 22, backslides: 22, steep_backslides: 12 }) == tap_early
+
+test "the tally says how many ticks of sliding backward were on a white stretch" {
+  (crossing, contact, swing, backslides, steep) = each(
+    (Crossing.ripples, Contact.short, 5, 18, 0),
+    (Crossing.wall, Contact.long, 7, 33, 33),
+    (Crossing.wall, Contact.medium, 7, 174, 24),
+  )
+
+  tally = Player { contact, swing }.race(crossing).tally
+  expect tally.backslides == backslides and tally.steep_backslides == steep
+}
+
 test "a player who changed to l in time, and slid on the white stretch, is told to tap earlier" {
   var game = App.new(:wall)
   game.start(:wall)
@@ -245,8 +267,6 @@ test "a player who changed to l in time, and slid on the white stretch, is told 
   expect lines.any(line => line.starts_with("This run   42.91s"))
   expect game.race.tally.backslides == 33 and lines[22] == tap_early
 }
-
-const dragging = "You're dragging. Tap as the head slows, before it stops."
 
 // What an onlooker sees of a race, who reads neither its tally nor its footing.
 type Seen {
