@@ -519,3 +519,42 @@ test "Left does nothing while lined up, racing, arriving or on the results" {
   game.press(left + "p" + left)
   expect game.heading().starts_with("Morning Ripples  Full ") and game.state.stage is :results
 }
+
+const usual_pause = "Paused. ← → change the pace. Tap to go on."
+const mixed_pause = "Paused. Mixed paces can't be a best. ← → change the pace. Tap to go on."
+const mixed_result = "Mixed paces, so not a best"
+
+test "a pause warns that a change of pace costs the best, and the results say that it did" {
+  var game = Game()
+  k_on_7.play(edit game.state)
+  game.press("rp" + left + left + "p")
+  j_on_5.play_to(edit game.state, 280)
+  for (key, notice) in [("p", usual_pause), (right, mixed_pause), (left, usual_pause)] {
+    game.press(key)
+    expect game.render().text().contains(notice)
+  }
+
+  game.press(right + right + "p")
+  results = game.results(j_on_5).text()
+  expect results.contains("This run   20.02s") and results.contains("Your best  24.29s")
+  expect results.contains(mixed_result)
+}
+
+test "a race that's already mixed is warned of that at either of its paces" {
+  var game = Game()
+  k_on_6.play_to(edit game.state, 100)
+  game.press("p" + left + "p")
+  k_on_6.play_to(edit game.state, 200)
+  for key in ["p", right] {
+    game.press(key)
+    expect game.render().text().contains(mixed_pause)
+  }
+}
+
+test "a change of pace before the first tap isn't called mixed" {
+  var game = Game()
+  game.press("p" + left)
+  expect game.render().text().contains(usual_pause)
+  game.press("p")
+  expect not game.results(k_on_6).text().contains("Mixed")
+}
