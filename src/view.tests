@@ -1,7 +1,8 @@
 // A Session runs the view with no terminal.
 import extra/tui { Frame }
 import ./frames { cells, hue }
-import ./players { Player, j_on_5, k_on_6, k_on_7 }
+import ./pace { Pace }
+import ./players { Player, j_on_5, k_on_6, k_on_7, l_on_6 }
 import ./rival
 import ./race
 import ./crossings
@@ -557,4 +558,55 @@ test "a change of pace before the first tap isn't called mixed" {
   expect game.render().text().contains(usual_pause)
   game.press("p")
   expect not game.results(k_on_6).text().contains("Mixed")
+}
+
+type Tick = Int where 0 <= it < 327
+
+// For speed, only the pauses and the results are drawn.
+test "however the pace is changed, I'm warned before a best is lost, and told why after" (
+  pauses: List<(Tick, Pace)>,
+) {
+  var game = Game(), tick_paces = Set<Pace>()
+  for tick in 0..327 {
+    for (at, pace) in pauses {
+      if at != tick { continue }
+      game.state.toggle_pause()
+      game.state.set_pace(pace)
+      would_mix = tick_paces.union(Set.of([pace])).size > 1
+      expect game.render().text().contains(if would_mix { mixed_pause } else { usual_pause })
+      game.state.toggle_pause()
+    }
+
+    tick_paces.add(game.state.pace)
+    k_on_6.step(edit game.state)
+  }
+
+  // It's the first arrival, so it's either a best or explained.
+  results = game.results(k_on_6).text()
+  expect results.contains(mixed_result) == (tick_paces.size > 1)
+  expect results.contains(mixed_result) != results.contains("Your best yet!")
+}
+
+test "an arrival's words about mixed paces hide nothing, and a scorching has none" {
+  (player, is_saved) = (each(k_on_7, l_on_6), each(true, false))
+  screens = [Pace.slow, Pace.steady].map(first_pace => {
+    var game = Game()
+    game.press("p" + left)
+    k_on_6.play(edit game.state)
+    game.state.note_save(is_saved)
+    game.press("rp")
+    game.state.set_pace(first_pace)
+    game.press("p")
+    player.play_to(edit game.state, 100)
+    game.press("p" + right + right + left + "p")
+    player.finish(edit game.state)
+    game.state.note_save(is_saved)
+    game.render().text()
+  })
+
+  (mixed, unmixed) = (screens[0], screens[1])
+  expect mixed.contains(mixed_result) == (player == k_on_7)
+  expect mixed.contains("Not saved") != is_saved
+  expect mixed.replace(mixed_result, "").lines().map(line => line.trim_end())
+    == unmixed.lines().map(line => line.trim_end())
 }
