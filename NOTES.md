@@ -3,10 +3,6 @@
 ## Open questions about the spec
 - **Should a signal or a closed terminal also try to save an unsaved best?** The ticket names only
   `q` and Ctrl-C, so those others still end the game with no further try and no message.
-- **Should a race that was run at more than one pace count as a best?** The ticket that lets a pause
-  change the pace doesn't say. By rule 9 it doesn't, at any pace, however fast it was. Otherwise a
-  race at Slow with its last tick at Full could replace a real best at Full for good. Its results
-  show the best at the pace that it ended at, and don't say why a faster time didn't replace that.
 
 ## Rules that must always hold
 1. Only the segments that touch the ground gain heat, and none does in the shade.
@@ -32,7 +28,8 @@
 - In a pause, Left and Right change the pace, and with it the ghost and every time that's shown. The
   new pace stays for a restart, the next course and the list.
 - A race can be a best only if all its ticks were at one pace. A change before the first tick, or
-  one that's undone before the next, doesn't count against it.
+  one that's undone before the next, doesn't count against it, and nor does pausing. The results
+  of a race of mixed paces show the best at the pace that it ended at.
 - The beat is the fifth to seventh tick of a swing. The head lies down after the fourteenth.
 - A tap while the head is down is early, and keeps it down for that key's length from then.
 - A tap on the beat adds one to the flow, up to four, and a miss takes two away. Lying down or
@@ -66,6 +63,6 @@
   gauges and the text have greens of their own.
 - A lifted segment reddens by way of pink. With 16 colors, it turns red at half heat.
 - A terminal that's too short loses the sky first, and then the snake's tail. Its results lose the
-  dunes first, then the legend, the advice and the keys (with "Not saved"), and only then a trail,
-  the player's last.
+  dunes first, then the legend (with "Mixed paces"), the advice and the keys (with "Not saved"), and
+  only then a trail, the player's last.
 - A notice is written in the sky, or with no sky over the map of the course, and never on the sand.

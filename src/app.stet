@@ -84,11 +84,15 @@ fn App.ghost_at(self, pace: Pace) -> Ghost? {
   Ghost.new(best, @race.ticks)
 }
 
+// Whether the race has had a tick at a pace other than the current one. In a pause, that's whether
+// going on would mix its paces.
+pub fn App.mixes_paces(self) -> Bool { @paces_raced.any(pace => pace != @pace) }
+
 // Whether the current race has arrived, and faster than any before it on this course at this pace.
 // One that was partly run at another pace is a best at neither.
 pub fn App.is_new_best(self) -> Bool {
   if @stage is :choosing or @race.outcome() != :arrived { return false }
-  if @paces_raced.any(pace => pace != @pace) { return false }
+  if @mixes_paces() { return false }
   best = @best(@crossing) else return true
   @race.ticks < best.ticks
 }

@@ -70,7 +70,14 @@ fn draw_keys(edit frame: Frame, game: App) {
 }
 
 fn notice(game: App) -> Str? {
-  if game.stage is :paused { return "Paused. ← → change the pace. Tap to go on." }
+  if game.stage is :paused {
+    if game.mixes_paces() {
+      return "Paused. Mixed paces can't be a best. ← → change the pace. Tap to go on."
+    }
+
+    return "Paused. ← → change the pace. Tap to go on."
+  }
+
   if game.race.ticks == 0 {
     return "Tap j to set off, then again each time the head turns green."
   }

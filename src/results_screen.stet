@@ -53,17 +53,21 @@ pub fn draw(edit frame: Frame, game: App) {
     strip.draw(edit frame, top, rows, shown, span)
   }
 
-  draw_footer(edit frame, footer_rows, game.race)
-  if game.saving is :failed and footer_rows > 0 {
-    lettering.put_right(edit frame, frame.rows - 1, [bold("Not saved", palette.bad)])
-  }
+  draw_footer(edit frame, footer_rows, game)
 }
 
 // Draws as many of its lines as there are rows for, from the bottom up.
-fn draw_footer(edit frame: Frame, rows: Size, shown: Race) {
-  if rows >= 3 { lettering.put_line(edit frame, frame.rows - 3, legend()) }
+fn draw_footer(edit frame: Frame, rows: Size, game: App) {
+  if rows >= 3 {
+    lettering.put_line(edit frame, frame.rows - 3, legend())
+    if game.race.outcome() == :arrived and game.mixes_paces() {
+      reason = bold("Mixed paces, so not a best", palette.caution)
+      lettering.put_right(edit frame, frame.rows - 3, [reason])
+    }
+  }
+
   if rows >= 2 {
-    lettering.put_line(edit frame, frame.rows - 2, [plain(advice(shown))])
+    lettering.put_line(edit frame, frame.rows - 2, [plain(advice(game.race))])
   }
 
   if rows >= 1 {
@@ -73,6 +77,10 @@ fn draw_footer(edit frame: Frame, rows: Size, shown: Race) {
       ("esc", "courses"),
       ("q", "quit"),
     ])
+
+    if game.saving is :failed {
+      lettering.put_right(edit frame, frame.rows - 1, [bold("Not saved", palette.bad)])
+    }
   }
 }
 

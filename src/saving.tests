@@ -169,6 +169,7 @@ test "a race is saved at the pace of all its ticks, and one of mixed paces isn't
     wait(3s)
     mixed = screen(game)
     expect mixed.contains("This run   28.60s") and mixed.contains("Your best  32.70s")
+    expect mixed.contains("Mixed paces, so not a best")
     expect not mixed.contains("Your best yet!") and not mixed.contains("Not saved")
     expect press(game, "r").contains("ghost ○ 32.70s")
     quit(game)

@@ -12,6 +12,10 @@ const escape = "\x1b"
 const left = "\x1b[D"
 const right = "\x1b[C"
 
+const usual_pause = "Paused. ← → change the pace. Tap to go on."
+const mixed_pause = "Paused. Mixed paces can't be a best. ← → change the pace. Tap to go on."
+const mixed_result = "Mixed paces, so not a best"
+
 type Game { state: App, session: ui.Session }
 
 // Returns a game that's lined up for the first course.
@@ -377,7 +381,7 @@ fn Game.results(edit self, player: Player) -> Frame {
   @render()
 }
 
-test "in a pause, Left and Right change the pace and the times, and nothing else on the screen" {
+test "in a pause, Left and Right change the pace, the times and the notice, and nothing else" {
   var game = Game()
   game.play_to(k_on_6, 100)
   game.press("p")
@@ -395,7 +399,16 @@ test "in a pause, Left and Right change the pace and the times, and nothing else
     game.wait(3)
     expect game.heading().starts_with("Morning Ripples  {title} ")
     expect game.heading().ends_with(" {times}")
-    expect game.state.stage is :paused and cells(game.render())[1..] == cells(paused)[1..]
+
+    // The longer notice covers more of the sky.
+    (now, was) = (cells(game.render()), cells(paused))
+    expect game.state.stage is :paused and now[1] == was[1] and now[3..] == was[3..]
+    if title == "Full" {
+      expect now[2] == was[2]
+    } else {
+      expect game.render().text().lines()[2].trim() == mixed_pause
+      expect now[2][..2] == was[2][..2] and now[2][77..] == was[2][77..]
+    }
   }
 }
 
@@ -461,7 +474,7 @@ test "the ghost and the results are those of the pace that was chosen in a pause
   expect not game.render().text().contains("○")
   expect cells(game.render()) == cells(ghostless.render())
 
-  // It's drawn just as in a race that was at Slow all along.
+  // It's drawn just as in a race that was at Slow all along, but for the words about mixed paces.
   game.press(left)
   slow.press("p" + left + left)
   k_on_6.play(edit slow.state)
@@ -470,7 +483,8 @@ test "the ghost and the results are those of the pace that was chosen in a pause
   slow.press("p")
   expect game.heading().ends_with(" 14.00s   ghost ○ 45.78s   rival ▽ 41.58s")
   expect game.state.ghost?.snake == snake_at(k_on_6, 100)
-  expect cells(game.render()) == cells(slow.render())
+  expect differing_rows(game.render(), slow.render()) == [2]
+  expect game.render().text().contains(mixed_pause) and slow.render().text().contains(usual_pause)
 
   game.press("p")
   slow.press("p")
@@ -480,7 +494,13 @@ test "the ghost and the results are those of the pace that was chosen in a pause
     expect results.text().contains(caption)
   }
 
-  expect cells(results) == cells(slow.results(k_on_7))
+  expect differing_rows(results, slow.results(k_on_7)) == [21]
+  expect results.text().lines()[21].contains(mixed_result)
+}
+
+fn differing_rows(a: Frame, b: Frame) -> List<Int> {
+  (these, those) = (cells(a), cells(b))
+  List.filled_by(a.rows, row => row).filter(row => these[row] != those[row])
 }
 
 fn snake_at(player: Player, ticks: Size) -> Snake {
@@ -520,10 +540,6 @@ test "Left does nothing while lined up, racing, arriving or on the results" {
   game.press(left + "p" + left)
   expect game.heading().starts_with("Morning Ripples  Full ") and game.state.stage is :results
 }
-
-const usual_pause = "Paused. ← → change the pace. Tap to go on."
-const mixed_pause = "Paused. Mixed paces can't be a best. ← → change the pace. Tap to go on."
-const mixed_result = "Mixed paces, so not a best"
 
 test "a pause warns that a change of pace costs the best, and the results say that it did" {
   var game = Game()
