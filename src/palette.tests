@@ -1,13 +1,18 @@
 // These look at the game as a terminal shows it, after rounding each color to one that it has.
 import colors { ColorSupport }
 import extra/tui { Color, Frame }
+import ./app { App }
 import ./course { Surface }
 import ./crossings { Crossing }
 import ./field
-import ./frames { Cell, Hue, cells, hue }
+import ./frames { Cell, Hue, cells, hue, is_greenish, seen }
 import ./head { Contact }
+import ./players { l_on_6 }
 import ./race { Race }
+import ./race_screen
+import ./results_screen
 import ./rival
+import ./skyline
 import ./strip
 import ./trail { Spot, worse }
 
@@ -124,4 +129,45 @@ test "with 16 colors too, there's green on the snake exactly when a tap would be
 
     expect has_green == (shown.snake.head.timing() is :on_beat)
   }
+}
+
+test "in 256 colors, nothing on the way up The Wall is olive, pale green or gray-green" {
+  var game = App.new(:wall), screens = List<Frame>()
+  game.start(:wall)
+  with Colors = TerminalColors { support: :ansi256 } {
+    while game.stage is not :results {
+      var frame = Frame.new((80, 24))
+      l_on_6.step(edit game)
+      if game.stage is :results {
+        results_screen.draw(edit frame, game)
+      } else if game.race.ticks % 10 == 1 {
+        race_screen.draw(edit frame, game)
+      } else {
+        continue
+      }
+
+      screens.push(frame)
+    }
+  }
+
+  var painted = List<Color>()
+  for cell in screens.flat_map(frame => cells(frame).join([])) {
+    painted.push_unique(cell.background)
+    if cell.glyph is not ' ' | '\u{2800}' { painted.push_unique(cell.color) }
+  }
+
+  shown =
+    painted.map(color => Cell { glyph: ' ', color, background: color }.rounded(:ansi256).color)
+  expect shown.filter(color => color is :numbered(58 | 66 | 186 | 187)) == []
+}
+
+test "on any terminal and in any sky, a bush is green" {
+  (support, rows) = (each(supports), each(1..=6))
+  var frame = Frame.new((1, rows))
+  horizon = skyline.Horizon { top: 0, rows, left: each(-7..0), focus: -9 }
+  with Colors = TerminalColors { support } { horizon.draw(edit frame, Crossing.wall.course(), []) }
+
+  // The bush is the highest thing there.
+  top = cells(frame).first_where(row => row[0].glyph != ' ') else panic("there's no bush")
+  expect is_greenish(seen(top[0].color, support))
 }
