@@ -1,10 +1,13 @@
 import colors { ColorSupport }
 import extra/tui { Color }
-import ./course { sand }
+import ./course { Ground, Stretch, Surface, sand }
 import ./crossings { Crossing }
-import ./frames { Cell, Hue, cells, difference, hue, is_greenish, seen }
+import ./frames { Cell, Hue, cells, difference, hue, is_greenish, leans_green, seen }
 import ./head { Contact }
+import ./skyline
+import ./strip
 import ./trail { Quality }
+import ./rival
 
 fn race_after(ticks: Int, contact: Contact) -> Race {
   var current = Race.new(Course.new([sand(500)]))
@@ -192,4 +195,125 @@ test "the ghost is drawn where it lies and nowhere else, beneath the snake and i
   }
 
   expect (haunted == alone) == (ghost == current.snake)
+}
+
+// Every kind of ground, whether or not a course has it yet. Shade is always level.
+fn every_ground() -> List<Ground> {
+  var found: List<Ground> = [Ground { slope: 0, surface: :shade }]
+  for surface in [Surface.sand, Surface.scorching] {
+    for slope in -12..=12 { found.push(Ground { slope, surface }) }
+  }
+
+  found
+}
+
+// Returns moments of races over that ground, with every contact, both on and off the beat.
+fn moments_over(ground: Ground) -> List<Race> {
+  var moments = List<Race>()
+  for contact in Contact.all {
+    for swing in [2, 5] {
+      var current = Race.new(Course.new([Stretch { columns: 300, ground }]))
+      for tick in 0..130 {
+        current.tick(if tick % (contact.ticks + swing) == 0 { contact } else { none })
+        if tick >= 70 and tick % 13 == 0 { moments.push(current) }
+      }
+    }
+  }
+
+  moments
+}
+
+// What a pixel of one kind of ground shows. No quality means bare ground.
+data Sight { color: Color, quality: Quality?, is_shadowed: Bool }
+
+fn sights(ground: Ground, support: ColorSupport) -> List<Sight> {
+  var found = List<Sight>()
+  for current in moments_over(ground) {
+    left = left_edge(current.snake, 80)
+    screen = with palette.Colors = palette.TerminalColors { support } { cells(frame_of(current)) }
+    for lane in 1..24 {
+      for x in 0..80 {
+        spot = Spot { lane, column: left + x }
+        if current.course.ground(spot.column) != ground or covers(current.snake, spot) { continue }
+
+        // The two pixels of a cell may be blended, so this reaches a lane further each way.
+        is_shadowed = current.snake.segments[max(lane - 2, 0)..=lane].any(segment => {
+          (column_at(segment.position) - spot.column).abs() <= 2
+        })
+
+        quality = current.trail.marks.get(spot)?.quality
+        found.push_unique(Sight { color: pixel(screen, x, lane + 1), quality, is_shadowed })
+      }
+    }
+  }
+
+  found
+}
+
+fn is_warm(color: colors.Color) -> Bool { color.red() > color.green() }
+
+test "on any ground, sunny sand and clean tracks are warm, none is green, and each stands out" {
+  (ground, support) = (each(every_ground()), each(ColorSupport.ansi256, ColorSupport.true_color))
+  found = sights(ground, support)
+  expect found.any(sight => sight.quality is none) and found.any(sight => sight.is_shadowed)
+  for sight in found {
+    shown = seen(sight.color, support)
+    expect not leans_green(shown)
+    if sight.quality == :clean or (sight.quality is none and ground.surface is not :shade) {
+      expect is_warm(shown)
+    }
+  }
+
+  lit = found
+    .filter(sight => not sight.is_shadowed)
+    .map(sight => { (sight.quality, seen(sight.color, support)) })
+
+  for (quality, color) in lit {
+    others = lit.filter(other => other.0 != quality).map(other => other.1)
+    expect others.is_empty() or least_difference([color], others) > 5.0
+  }
+}
+
+test "on any ground, the dunes and the results' sand and dots are as warm, and none is green" {
+  (ground, support) = (each(every_ground()), each(ColorSupport.ansi256, ColorSupport.true_color))
+  shown = Race.new(Course.new([Stretch { columns: 9, ground }]))
+  span = skyline.Span { first: 0, end: 9 }
+  var frame = Frame.new((9, 3))
+  with palette.Colors = palette.TerminalColors { support } {
+    strip.draw(edit frame, 0, 1, shown, span)
+    skyline.draw_overview(edit frame, 1, 1, shown.course, span)
+    skyline.Horizon { top: 2, rows: 1, left: 0, focus: 0 }.draw(edit frame, shown.course, [])
+    dots = Quality.all.map(quality => seen(palette.mark(quality).color(), support))
+
+    screen = cells(frame)
+    pale = seen(screen[0][0].background, support)
+    sands = [pale, seen(screen[1][0].color, support), seen(screen[2][0].color, support)]
+    expect ground.surface is :shade or sands.all(is_warm)
+    expect is_warm(dots[0]) and not (dots + sands[..2]).any(leans_green)
+    for at, dot in dots {
+      expect least_difference([dot], dots[at + 1..] + [pale]) > 10.0
+    }
+  }
+}
+
+test "in 256 colors, only the head on the beat is green, even with a ghost or a hot snake" {
+  var current = Race.new(each(Crossing.all).course()), earlier = current.snake
+  var painted = List<Color>()
+  while current.outcome() is none {
+    current.tick(rival.tap(current))
+    if current.ticks % 7 != 0 { continue }
+    var frame = Frame.new((80, rows))
+    with palette.Colors = palette.TerminalColors { support: :ansi256 } {
+      draw(edit frame, 0, current, earlier)
+    }
+
+    for run in frame.runs().join([]) {
+      painted.push_unique(run.style.color)
+      painted.push_unique(run.style.background)
+    }
+
+    earlier = current.snake
+  }
+
+  expect painted.filter(color => leans_green(seen(color, :ansi256))) == [palette.good.color()]
 }

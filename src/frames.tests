@@ -95,6 +95,11 @@ pub fn is_greenish(color: colors.Color) -> Bool {
   color.green() > color.red() and color.green() > color.blue()
 }
 
+// This is stricter still, and also finds olive and teal, in which green ties for the most.
+pub fn leans_green(color: colors.Color) -> Bool {
+  color.green() >= max(color.red(), color.blue()) and color.green() > min(color.red(), color.blue())
+}
+
 // Returns how different two colors look, where black and white are 100 apart.
 pub fn difference(a: colors.Color, b: colors.Color) -> F64 {
   (from, to) = (a.to_oklab(), b.to_oklab())
