@@ -61,6 +61,7 @@
 - In the list of courses, `j` and `k` move as the arrows do, and Space starts as Enter does.
 - On the snake and the sand, only the head on the beat is green. The bushes, the band under `j`, the
   gauges and the text have greens of their own.
+- In 256 or all colors, sunny sand and clean tracks have more red than green, even in a shadow.
 - A lifted segment reddens by way of pink. With 16 colors, it turns red at half heat.
 - A terminal that's too short loses the sky first, and then the snake's tail. Its results lose the
   dunes first, then the legend (with "Mixed paces"), the advice and the keys (with "Not saved"), and

@@ -16,7 +16,10 @@ pub fn left_edge(body: Snake, width: Size) -> Int { body.middle_column() - width
 
 pub fn draw(edit frame: Frame, top: Int, current: Race, ghost: Snake? = none) {
   left = left_edge(current.snake, frame.columns)
-  var picture = Picture.new(frame.columns, rows, (x, y) => sand_at(current.course, left + x, y / 2))
+  var picture = Picture.new(frame.columns, rows, (x, y) => {
+    palette.fitted(sand_at(current.course, left + x, y / 2))
+  })
+
   if ghost is some(body) { draw_ghost(edit picture, body, left) }
   for lane in 0..segment_count {
     for x in 0..picture.width {
@@ -24,8 +27,7 @@ pub fn draw(edit frame: Frame, top: Int, current: Race, ghost: Snake? = none) {
 
       // A track takes its color from the sand, even where it hides the ghost.
       sand = sand_at(current.course, left + x, (lane + 1) / 2)
-      color = sand.toward(palette.mark(mark.quality), palette.mark_strength(mark.depth))
-      picture.ink(x, lane + 1, color)
+      picture.ink(x, lane + 1, palette.track(sand, mark.quality, mark.depth))
     }
   }
 
@@ -51,7 +53,7 @@ fn draw_snake(edit picture: Picture, body: Snake, left: Int) {
   for lane, segment in body.segments {
     if segment.is_planted { continue }
     x = column_at(segment.position) - left
-    for offset in 0..thickness(lane) { picture.tint(x + offset - 2, lane + 2, palette.black, 30) }
+    for offset in 0..thickness(lane) { picture.recolor(x + offset - 2, lane + 2, palette.shadowed) }
   }
 
   for lane, segment in body.segments {

@@ -132,7 +132,9 @@ fn grounds(support: ColorSupport) -> List<colors.Color> {
   var painted = List<Rgb>()
   with palette.Colors = palette.TerminalColors { support } {
     for ground in Crossing.all.map(crossing => crossing.course()) {
-      for column in -30..ground.length() { painted.push_unique(sand_at(ground, column, 0)) }
+      for column in -30..ground.length() {
+        painted.push_unique(palette.fitted(sand_at(ground, column, 0)))
+      }
     }
   }
 
@@ -155,7 +157,7 @@ test "on any terminal, the ghost is pale, isn't green, and is unlike the snake, 
   others.append(grounds(support))
   with palette.Colors = palette.TerminalColors { support } {
     others.push(seen(palette.good.color(), support))
-    for quality in Quality.all { others.push(seen(palette.mark(quality).color(), support)) }
+    for quality in Quality.all { others.push(seen(palette.dot(quality).color(), support)) }
     ghost = seen(palette.ghost().color(), support)
     expect ghost.to_oklab().0 > 0.8 and not is_greenish(ghost)
     expect least_difference([ghost], others) > 10.0
@@ -252,10 +254,11 @@ fn sights(ground: Ground, support: ColorSupport) -> List<Sight> {
 
 fn is_warm(color: colors.Color) -> Bool { color.red() > color.green() }
 
-test "on any ground, sunny sand and clean tracks are warm, none is green, and each stands out" {
+test "on any ground, sunny sand and clean tracks are warm, and none is green" {
   (ground, support) = (each(every_ground()), each(ColorSupport.ansi256, ColorSupport.true_color))
   found = sights(ground, support)
-  expect found.any(sight => sight.quality is none) and found.any(sight => sight.is_shadowed)
+  expect found.any(sight => sight.quality is none) and found.any(sight => sight.quality == :clean)
+  expect found.any(sight => sight.is_shadowed)
   for sight in found {
     shown = seen(sight.color, support)
     expect not leans_green(shown)
@@ -263,14 +266,26 @@ test "on any ground, sunny sand and clean tracks are warm, none is green, and ea
       expect is_warm(shown)
     }
   }
+}
 
-  lit = found
+fn raced_grounds() -> List<Ground> {
+  var found = List<Ground>()
+  for ground in Crossing.all.map(crossing => crossing.course()) {
+    for column in 0..ground.length() { found.push_unique(ground.ground(column)) }
+  }
+
+  found
+}
+
+test "on any course, each kind of track stands out from its ground and from the other kinds" {
+  (ground, support) = (each(raced_grounds()), each(ColorSupport.ansi256, ColorSupport.true_color))
+  lit = sights(ground, support)
     .filter(sight => not sight.is_shadowed)
     .map(sight => { (sight.quality, seen(sight.color, support)) })
 
   for (quality, color) in lit {
     others = lit.filter(other => other.0 != quality).map(other => other.1)
-    expect others.is_empty() or least_difference([color], others) > 5.0
+    expect least_difference([color], others) > 5.0
   }
 }
 
@@ -283,7 +298,7 @@ test "on any ground, the dunes and the results' sand and dots are as warm, and n
     strip.draw(edit frame, 0, 1, shown, span)
     skyline.draw_overview(edit frame, 1, 1, shown.course, span)
     skyline.Horizon { top: 2, rows: 1, left: 0, focus: 0 }.draw(edit frame, shown.course, [])
-    dots = Quality.all.map(quality => seen(palette.mark(quality).color(), support))
+    dots = Quality.all.map(quality => seen(palette.dot(quality).color(), support))
 
     screen = cells(frame)
     pale = seen(screen[0][0].background, support)

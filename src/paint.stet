@@ -56,9 +56,9 @@ pub fn Picture.ink(edit self, x: Int, y: Int, color: Rgb) {
   @pixels[at] = Pixel { color, is_ink: true }
 }
 
-pub fn Picture.tint(edit self, x: Int, y: Int, color: Rgb, percent: Int) {
+pub fn Picture.recolor(edit self, x: Int, y: Int, change: fn(Rgb) -> Rgb) {
   at = @index(x, y) else return
-  @pixels[at].color = @pixels[at].color.toward(color, percent)
+  @pixels[at].color = change(@pixels[at].color)
 }
 
 pub fn Picture.draw(self, edit frame: Frame, top: Int) {
@@ -96,7 +96,7 @@ test "ink shows as blocks, and is cut off at the edges" {
     picture.ink(x, y, rgb(0, 0, 0))
   }
 
-  picture.tint(2, 0, rgb(0, 0, 0), 50)
+  picture.recolor(2, 0, _ => rgb(0, 0, 0))
   picture.draw(edit frame, 0)
   expect frame.text().trim_end() == "▀▄ █"
 }

@@ -8,12 +8,14 @@ import ./trail { Depth, Quality }
 // a blend of two colors may be a third, so those terminals get flat colors of their own.
 pub port Colors {
   has_only_16() readonly -> Bool
+  has_only_256() readonly -> Bool
 }
 
 pub data TerminalColors { support: ColorSupport }
 
 pub TerminalColors is Colors {
   fn has_only_16(self) -> Bool { @support is :ansi16 }
+  fn has_only_256(self) -> Bool { @support is :ansi256 }
 }
 
 default Colors = TerminalColors { support: :true_color }
@@ -21,8 +23,24 @@ default Colors = TerminalColors { support: :true_color }
 pub const black = rgb(0, 0, 0)
 pub const white = rgb(255, 255, 255)
 
-// A terminal with 256 colors rounds each part to a step of 40. So sand keeps its red more than 40
-// above its green, or some slopes would turn olive.
+// What red, green and blue can each be, on a terminal with 256 colors.
+const levels: [u8; 6] = [0, 95, 135, 175, 215, 255]
+
+fn nearest_level(part: u8) -> Int {
+  if part < 48 { 0 } else if part < 115 { 1 } else { (part - 35) / 40 }
+}
+
+// Returns what to draw for a color of the ground or a track, once it has been mixed. Rounding to
+// 256 colors often makes green tie for the strongest part, which turns brown to olive and blue to
+// teal. So this does the rounding, and keeps the stronger of red and blue above green.
+pub fn fitted(color: Rgb) -> Rgb {
+  if not Colors.has_only_256() { return color }
+  var red = nearest_level(color.red), blue = nearest_level(color.blue)
+  green = min(nearest_level(color.green), levels.size - 2)
+  if color.red >= color.blue { red = max(red, green + 1) } else { blue = max(blue, green + 1) }
+  rgb(levels[red], levels[green], levels[blue])
+}
+
 pub const sand = rgb(234, 188, 118)
 
 // For text and gauges, which stand on `panel`. Those that mean something keep their hue in 16
@@ -60,10 +78,26 @@ table flat_ground(surface: Surface) -> Rgb {
 
 // The ground beneath a trail in the results, where small dots have to show.
 pub fn pale_ground(place: Ground) -> Rgb {
-  if Colors.has_only_16() { ground(place) } else { ground(place).toward(white, 35) }
+  if Colors.has_only_16() { ground(place) } else { fitted(ground(place).toward(white, 35)) }
 }
 
-pub fn mark(quality: Quality) -> Rgb {
+// A track in the results.
+pub fn dot(quality: Quality) -> Rgb { fitted(mark(quality)) }
+
+// A track in a race. The deeper it is, the less of the ground's color shows through.
+pub fn track(beneath: Rgb, quality: Quality, depth: Depth) -> Rgb {
+  if Colors.has_only_16() { return mark(quality) }
+  fitted(beneath.toward(mark(quality), 38 + 7 * depth))
+}
+
+pub fn shadowed(color: Rgb) -> Rgb { fitted(color.toward(black, 30)) }
+
+// Of 256 colors, the nearest to the usual green is a gray.
+pub fn leaves() -> Rgb {
+  if Colors.has_only_256() { rgb(0, 135, 0) } else { rgb(46, 120, 70) }
+}
+
+fn mark(quality: Quality) -> Rgb {
   if Colors.has_only_16() { return flat_mark(quality) }
   match quality {
     :clean => rgb(92, 54, 24)
@@ -77,11 +111,6 @@ table flat_mark(quality: Quality) -> Rgb {
   :clean    => rgb(110, 110, 110)
   :off_beat => rgb(205, 0, 205)
   :skid     => rgb(205, 0, 0)
-}
-
-// How much of the ground's color a mark covers, in percent.
-pub fn mark_strength(depth: Depth) -> Int {
-  if Colors.has_only_16() { 100 } else { 38 + 7 * depth }
 }
 
 // For words about clean tracks, whose own color is too dark for the panel.

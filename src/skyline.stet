@@ -28,15 +28,20 @@ pub fn Span.column(self, x: Int, width: Size) -> Int {
 // the ground at `focus` is kept at the same height as the snake climbs.
 pub data Horizon { top: Int, rows: Size, left: Int, focus: Int }
 
-const leaves = rgb(46, 120, 70)
 const bush_outline: [Str; 7] = ["▆", "█", "▇", "▅", "▇", "█", "▄"]
 
 pub fn Horizon.draw(self, edit frame: Frame, ground: Course, markers: [Marker]) {
+  leaves = palette.leaves()
   for x in 0..frame.columns {
     column = @left + x
     place = ground.ground(column)
     is_low_bush = place.surface is :shade and @rows < tall_sky_rows
-    dune = if is_low_bush { leaves } else { palette.ground(place).toward(rgb(80, 30, 10), 18) }
+    dune = if is_low_bush {
+      leaves
+    } else {
+      palette.fitted(palette.ground(place).toward(rgb(80, 30, 10), 18))
+    }
+
     level = @level(ground.height(column) - ground.height(@focus))
     first_clear_row = level.ceil_div(8)
     marker = markers.last_where(marker => marker.column == column)
@@ -88,7 +93,7 @@ pub fn draw_overview(edit frame: Frame, top: Int, rows: Size, ground: Course, sp
   highest = heights.max() else return
   for x, column in columns {
     level = 1 + (heights[x] - lowest) * (rows * 8 - 1) / max(highest - lowest, 1)
-    style = palette.ground(ground.ground(column)).on(palette.panel)
+    style = palette.fitted(palette.ground(ground.ground(column))).on(palette.panel)
     for up in 0..rows {
       frame.put(x, top + rows - 1 - up, rising_block(level - up * 8), style)
     }

@@ -58,7 +58,7 @@ pub fn draw(edit frame: Frame, top: Int, rows: Size, shown: Race, span: Span) {
   for at, cell in cells {
     glyph = Char.of(blank_braille + cell.dots) else panic("every Braille pattern is a character")
     ground = palette.pale_ground(shown.course.ground(span.column(at % width, width)))
-    style = palette.mark(cell.quality).on(ground)
+    style = palette.dot(cell.quality).on(ground)
     frame.put(at % width, top + at / width, "{glyph}", style)
   }
 }
