@@ -76,9 +76,33 @@ test "on a terminal with 16 colors, the rival's clean trail isn't drawn in the r
   Stdin.after(15s, "q")
   expect main() == 0
 
+  screen = last_screen()
+  expect screen.text().lines()[11].starts_with(" Rival")
+  expect cells(screen)[12].count(cell => cell.color == :red) == 0
+}
+
+fn last_screen() -> tui.Frame {
   var screen = tui.Pane.new(80, 24, 0)
   (until_exit, _) = Stdout.out.cut_bytes("\x1b[?1049l")
   _ = screen.push(until_exit)
-  expect screen.frame(0).text().lines()[11].starts_with(" Rival")
-  expect cells(screen.frame(0))[12].count(cell => cell.color == :red) == 0
+  screen.frame(0)
+}
+
+test "a key with Alt leaves a paused race as it was, and Esc alone then shows the list" {
+  run_as_written()
+  Stdin.after(10ms, "\rk")
+  Stdin.after(385ms, "p")
+  for i, key in ["b", "q", "j", "\x1b[D"] { Stdin.after(1s + 200ms * i, "\x1b{key}") }
+  is_left = each(false, true)
+  if is_left { Stdin.after(2s, "\x1b") }
+  Stdin.after(3s, "\x03")
+  expect main() == 130
+
+  lines = last_screen().text().lines().map(line => "{line.trim()}")
+  if is_left {
+    expect lines[1].starts_with("> Morning Ripples")
+  } else {
+    expect lines[0].starts_with("Morning Ripples  Full ") and lines[0].contains(" 0.35s ")
+    expect lines[2].starts_with("Paused.")
+  }
 }
