@@ -106,3 +106,41 @@ test "a key with Alt leaves a paused race as it was, and Esc alone then shows th
     expect lines[2].starts_with("Paused.")
   }
 }
+
+// Every key that types a byte, and the arrows in both of their forms. Esc itself is left out, since
+// with Alt it can't be told from two presses.
+fn keys_with_alt() -> List<Text> {
+  var found = List<Text>()
+  for byte in 1..=127 {
+    if byte != 27 { found.push("\x1b{Char(u8(byte))}") }
+  }
+
+  for arrow in "ABCD".chars {
+    found.extend(["\x1b\x1b[{arrow}", "\x1b\x1bO{arrow}", "\x1b[1;3{arrow}"])
+  }
+
+  found
+}
+
+// Returns all that's drawn in a game that's given these keys, a tick apart from `start` on.
+fn drawn_with(lead_in: [(Duration, Str)], start: Duration, typed: [Text]) -> List<u8> {
+  for (time, key) in lead_in { Stdin.after(time, key) }
+  for i, key in typed { Stdin.after(start + 70ms * i, key) }
+  Stdin.after(start + 12s, "\x03")
+  before = Stdout.out.size
+  expect main() == 130
+  copy Stdout.out[before..]
+}
+
+test "no key with Alt changes anything, on any screen" {
+  run_as_written()
+  lead_in: List<(Duration, Str)> = each(
+    [],                             // the list
+    [(10ms, "\r")],                 // lined up
+    [(10ms, "\rj"), (600ms, "p")],  // paused
+    [(10ms, "\rj"), (600ms, "j")],  // racing, and then scorched and the results
+  )
+
+  start = each(1s, 15s)
+  expect drawn_with(lead_in, start, keys_with_alt()) == drawn_with(lead_in, start, [])
+}
