@@ -36,7 +36,7 @@ fn run_on_screen(edit app: App, file: Path?) -> Exit {
   (exit, received) = terminal.full_screen(time_to_stop, screen => with ScreenIo = screen.io() {
     ending = ui.run(
       edit app,
-      ui.Options { uses_mouse: false, uses_alt: false },
+      ui.Options { uses_mouse: false },
       (edit draft, edit provider) => with ui.View = edit provider, Colors = available {
         view.show(edit draft, file)
       },

@@ -31,7 +31,9 @@ fn main() {
   wait_for(terminal, edit screen, "Morning Ripples")
   terminal.add("\r".bytes)
   wait_for(terminal, edit screen, "set off")
-  terminal.add("p\x1b[D".bytes)
+
+  // Alt-b and Alt-q come before the Left, and do nothing.
+  terminal.add("p\x1bb\x1bq\x1b[D".bytes)
   wait_for(terminal, edit screen, "Morning Ripples  Steady")
   wait_for(terminal, edit screen, "Paused. ← → change the pace. Tap to go on.")
   terminal.add("\x1b[C".bytes)
