@@ -336,6 +336,25 @@ test "whichever saves fail, my best is saved when I quit, or else I'm told" (
   })
 }
 
+test "a slow try on quitting isn't cut short by a second Ctrl-C, or by a signal" with scenarios {
+  at_home(() => {
+    game = open_game("--bests new/b")
+    _ = press(game, "\r")
+    expect finish(game, k_on_6, :full).contains("Not saved")
+    write_file("new/other", "")
+    scenarios.set_disk_fault(:slow(200ms))
+    game.type_text(ctrl_c)
+    wait(100ms)
+    expect game.exit_code() is none and not game.terminal_output().contains("\x1b[?1049l")
+
+    is_signal = each(false, true)
+    if is_signal { game.signal(:term) } else { game.type_text(ctrl_c) }
+    expect game.wait_for_exit(5s) == if is_signal { 143 } else { 130 }
+    scenarios.set_disk_fault(:ok)
+    expect listed_bests("--bests new/b") == ["22.89s", "", ""]
+  })
+}
+
 test "a signal ends the game with no further try at saving" with scenarios {
   at_home(() => {
     game = open_game("--bests new/b")
