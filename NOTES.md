@@ -58,7 +58,7 @@
 - The band marks descents of 11 and 12 as it does climbs. While it shows that mark in a race, the
   last row explains it, in place of the three contacts.
 - In a sky of one or two rows, the dunes and bushes are drawn low enough to leave sky above them.
-- Esc and another key within 50 ms are read as that key with Alt, so neither does anything.
+- Esc and a different key within 50 ms are read as that key with Alt, so neither does anything.
 - In the list of courses, `j` and `k` move as the arrows do, and Space starts as Enter does.
 - On the snake and the sand, only the head on the beat is green. The bushes, the band under `j`, the
   gauges and the text have greens of their own.
