@@ -1,9 +1,5 @@
 # Notes
 
-## Open questions about the spec
-- **Should a signal or a closed terminal also try to save an unsaved best?** The ticket names only
-  `q` and Ctrl-C, so those others still end the game with no further try and no message.
-
 ## Rules that must always hold
 1. Only the segments that touch the ground gain heat, and none does in the shade.
 2. Only the segments that touch the ground leave tracks, and no track is ever lost.
@@ -22,47 +18,41 @@
 12. When I quit by `q` or Ctrl-C, every best is saved, or I'm told that it isn't.
 
 ## Other rules that a player would notice
-- A tap takes effect at the next tick. If there are two, the later one counts.
-- Changing the pace doesn't restart the demonstration. The pace isn't saved.
-- The clock starts at the first tap. A tap also ends a pause.
-- In a pause, Left and Right change the pace, and with it the ghost and every time that's shown. The
-  new pace stays for a restart, the next course and the list.
-- A race can be a best only if all its ticks were at one pace. A change before the first tick, or
-  one that's undone before the next, doesn't count against it, and nor does pausing. The results
-  of a race of mixed paces show the best at the pace that it ended at.
-- The beat is the fifth to seventh tick of a swing. The head lies down after the fourteenth.
+SPEC.md and README.md give the rest.
+
+### The race
+- The clock starts at the first tap. A tap takes effect at the next tick, and ends a pause.
 - A tap while the head is down is early, and keeps it down for that key's length from then.
-- A tap on the beat adds one to the flow, up to four, and a miss takes two away. Lying down or
-  sliding backward loses all of it.
-- A rest with the head in the shade isn't a missed beat, wherever the tail lies. One with the head
-  in the sun is.
-- A planted segment heats faster while the snake slides, and on rusty sand.
-- The greater the lack of grip, the faster the slide, up to a column a tick at a lack of four.
-- A tap doesn't say how long it's held, so each of the three lengths of contact has its own key.
-- The slope that counts is the steepest under a planted segment, or in a tie the one nearest the
-  head. The snake can slip on the way down too, and then slides forward.
+- A slide reaches its top speed at a lack of four units of grip.
 - The rival plays by the same rules, on sand of its own, and runs the same race every time.
-- Only a faster arrival replaces a best. With no best unsaved, nothing is written. Restarting or
-  leaving a race doesn't try a save again.
+
+### The keys and the list of courses
+- Capitals work as small letters do.
+- Esc and a different key within 50 ms are read as that key with Alt, so neither does anything.
+- In the list, `j` and `k` move as the arrows do, and Space starts as Enter does.
+- The first course comes again after the last, in the list and from the results.
+- The demonstration has no ghost, and changing the pace doesn't restart it.
+
+### Bests
+- The results of a race of mixed paces show the best at the pace that it ended at.
 - A save fails if the file has been damaged since the game opened, or if another game keeps it
   locked for three seconds, during which the screen stands still. The file is left as it is, and no
   folder is ever made for it.
 - An empty file is a damaged one.
 - An open game doesn't pick up the bests that another saves, so it can say "Your best yet!" of a
   time that the other has beaten.
-- A best is saved as its taps, and raced again when it's read. So the courses and the rules of a
-  race don't change unless a ticket says what becomes of the saved bests.
-- The demonstration has no ghost. Where markers meet, mine hides the rival's, and both hide the
-  ghost's.
-- A marker on the horizon stays in view where its dune is too high or too low to be seen.
+- A saved best is raced again when it's read. So the courses and the rules of a race don't change
+  unless a ticket says what becomes of the saved bests.
+
+### The screens
+- Where markers meet, mine hides the rival's, and both hide the ghost's. A marker on the horizon
+  stays in view where its dune is too high or too low to be seen.
 - The band marks descents of 11 and 12 as it does climbs. While it shows that mark in a race, the
   last row explains it, in place of the three contacts.
 - In a sky of one or two rows, the dunes and bushes are drawn low enough to leave sky above them.
-- Esc and a different key within 50 ms are read as that key with Alt, so neither does anything.
-- In the list of courses, `j` and `k` move as the arrows do, and Space starts as Enter does.
 - On the snake and the sand, only the head on the beat is green. The bushes, the band under `j`, the
   gauges and the text have greens of their own.
-- In 256 or all colors, sunny sand and clean tracks have more red than green, even in a shadow.
+- In 256 or all colors, sand and clean tracks keep more red than green even in the snake's shadow.
 - A lifted segment reddens by way of pink. With 16 colors, it turns red at half heat.
 - A terminal that's too short loses the sky first, and then the snake's tail. Its results lose the
   dunes first, then the legend (with "Mixed paces"), the advice and the keys (with "Not saved"), and

@@ -1,4 +1,5 @@
 // These tests open whole games on a simulated machine, which keeps its files between them.
+import unix { SignalKind }
 import extra/tui
 import server/scenarios {
   HostProcess, read_file_bytes, remove_file, start_command, wait, write_file,
@@ -68,12 +69,16 @@ fn finish(game: HostProcess, player: Player, pace: Pace, crossing: Crossing = :r
 }
 
 // Returns the exit code, and what's printed once the terminal has been put back.
-fn quit_by(game: HostProcess, key: Str) -> (Int?, Text) {
-  game.type_text(key)
+fn exit_of(game: HostProcess) -> (Int?, Text) {
   code = game.wait_for_exit(1s)
   output = game.terminal_output()
   printed = output.cut_text("\x1b[?1049l").1 else panic("the terminal wasn't put back")
   (code, printed.replace("\r", ""))
+}
+
+fn quit_by(game: HostProcess, key: Str) -> (Int?, Text) {
+  game.type_text(key)
+  exit_of(game)
 }
 
 fn quit(game: HostProcess) { expect quit_by(game, "q") == (0, "") }
@@ -355,14 +360,17 @@ test "a slow try on quitting isn't cut short by a second Ctrl-C, or by a signal"
   })
 }
 
-test "a signal ends the game with no further try at saving" with scenarios {
+test "a signal ends the game with no further try at saving, and prints nothing" with scenarios {
   at_home(() => {
     game = open_game("--bests new/b")
     _ = press(game, "\r")
     expect finish(game, k_on_6, :full).contains("Not saved")
     write_file("new/other", "")
-    game.signal(:term)
-    expect game.wait_for_exit(1s) == 143 and read_file_bytes("new/b") is none
+
+    // A terminal that's closed sends a hangup.
+    (signal, code) = each((SignalKind.term, 143), (SignalKind.hup, 129))
+    game.signal(signal)
+    expect exit_of(game) == (code, "") and read_file_bytes("new/b") is none
   })
 }
 
