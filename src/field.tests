@@ -4,19 +4,13 @@ import ./course { Ground, Stretch, Surface, sand }
 import ./crossings { Crossing }
 import ./frames { Cell, Hue, cells, difference, hue, is_greenish, leans_green, seen }
 import ./head { Contact }
+import ./players { Player, k_on_6 }
 import ./skyline
 import ./strip
 import ./trail { Quality }
 import ./rival
 
-fn race_after(ticks: Int, contact: Contact) -> Race {
-  var current = Race.new(Course.new([sand(500)]))
-  for tick in 0..ticks {
-    current.tick(if tick % (contact.ticks + 6) == 0 { contact } else { none })
-  }
-
-  current
-}
+const level_sand = Course.new([sand(500)])
 
 fn frame_of(current: Race) -> Frame {
   var frame = Frame.new((80, rows))
@@ -29,13 +23,13 @@ fn drawn(current: Race) -> List<Text> {
 }
 
 test "the snake stays in view, with room to see ahead" {
-  current = race_after(each(0, 5, 20, 100, 104), each(Contact.all))
+  current = Player.one_key(each(Contact.all), 6).race_for(level_sand, each(0, 5, 20, 100, 104))
   left = left_edge(current.snake, 80)
   expect current.snake.segments.all(segment => 12 < column_at(segment.position) - left < 52)
 }
 
 test "the snake is drawn with its tracks behind it, and clean sand ahead" {
-  expect drawn(race_after(106, :medium))[3..8] == [
+  expect drawn(k_on_6.race_for(level_sand, 106))[3..8] == [
     " ▀▄          ▀▄          ▀▄         ▀▀▀▄",
     "  ▀▄          ▀▄          ▀▄      ▄▄█▀▀",
     "    █           █           █ ▄▄█▀▀",
@@ -48,7 +42,8 @@ fn is_green(cell: Cell) -> Bool { hue(cell.color) == :green or hue(cell.backgrou
 
 test "the head is green exactly when a tap would be on the beat, and nothing else ever is" {
   contact = each(Contact.all)
-  var current = race_after(5 * (contact.ticks + 6) + 1, contact), green_ticks = 0
+  var current = Player.one_key(contact, 6).race_for(level_sand, 5 * (contact.ticks + 6) + 1)
+  var green_ticks = 0
   for _ in 0..contact.ticks + 16 {
     var tapped = copy current
     tapped.tick(:short)
@@ -73,11 +68,7 @@ test "tracks are brown on the beat, purple off it, and red where the snake slid"
     (6, -12, Quality.skid, Hue.red),
   )
 
-  var current = Race.new(Course.new([sand(500, slope)]))
-  for tick in 0..140 {
-    current.tick(if tick % (4 + swing) == 0 { :medium } else { none })
-  }
-
+  current = Player.one_key(:medium, swing).race_for(Course.new([sand(500, slope)]), 140)
   screen = cells(frame_of(current))
   left = left_edge(current.snake, 80)
 
@@ -176,8 +167,8 @@ fn covers(body: Snake, spot: Spot) -> Bool {
 }
 
 test "the ghost is drawn where it lies and nowhere else, beneath the snake and its tracks" {
-  current = race_after(100, :medium)
-  ghost = race_after(each(85..=115), :medium).snake
+  current = k_on_6.race_for(level_sand, 100)
+  ghost = k_on_6.race_for(level_sand, each(85..=115)).snake
   var frame = Frame.new((80, rows))
   draw(edit frame, 0, current, ghost)
   (alone, haunted) = (cells(frame_of(current)), cells(frame))
@@ -211,18 +202,10 @@ fn every_ground() -> List<Ground> {
 
 // Returns moments of races over that ground, with every contact, both on and off the beat.
 fn moments_over(ground: Ground) -> List<Race> {
-  var moments = List<Race>()
-  for contact in Contact.all {
-    for swing in [2, 5] {
-      var current = Race.new(Course.new([Stretch { columns: 300, ground }]))
-      for tick in 0..130 {
-        current.tick(if tick % (contact.ticks + swing) == 0 { contact } else { none })
-        if tick >= 70 and tick % 13 == 0 { moments.push(current) }
-      }
-    }
-  }
-
-  moments
+  course = Course.new([Stretch { columns: 300, ground }])
+  Contact.all.flat_map(contact => [2, 5].flat_map(swing => {
+    Player.one_key(contact, swing).moments(course, 118, ticks => ticks is 79 | 92 | 105 | 118)
+  }))
 }
 
 // What a pixel of one kind of ground shows. No quality means bare ground.

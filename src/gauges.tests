@@ -1,6 +1,7 @@
 import colors
 import ./course { Slope, sand }
 import ./frames { cells }
+import ./players { Player }
 
 fn text(runs: [Run]) -> Text { runs.map(run => run.text).join("") }
 
@@ -48,13 +49,9 @@ test "slopes of 11 and 12 are marked apart from those that any l on the beat hol
 
 test "the mark is on exactly the slopes where l holds early in the green, and not at its end" {
   slope: Slope = each(-12..=12)
+  course = Course.new([sand(60), sand(200, slope)])
   holds = [5, 7].map(swing => {
-    var current = Race.new(Course.new([sand(60), sand(200, slope)]))
-    for tick in 0..220 {
-      current.tick(if tick % (7 + swing) == 0 { :long } else { none })
-    }
-
-    current.tally.slips == 0
+    Player.one_key(:long, swing).race_for(course, 220).tally.slips == 0
   })
 
   expect holds == [true, not needs_early_tap(slope)]

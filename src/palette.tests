@@ -6,12 +6,10 @@ import ./course { Surface }
 import ./crossings { Crossing }
 import ./field
 import ./frames { Cell, Hue, cells, hue, is_greenish, seen }
-import ./head { Contact }
-import ./players { l_on_6 }
+import ./players { Player, l_on_6 }
 import ./race { Race }
 import ./race_screen
 import ./results_screen
-import ./rival
 import ./skyline
 import ./strip
 import ./trail { Spot, worse }
@@ -21,20 +19,9 @@ const supports: [ColorSupport; 3] = [:ansi16, :ansi256, :true_color]
 // Returns a race after every eighth tick, for a player who keeps the beat with the hinted contacts,
 // one who misses it, and one who slips.
 fn moments_on(crossing: Crossing) -> List<Race> {
-  var moments = List<Race>()
-  players: [(Int, Contact?); 3] = [(6, none), (8, none), (6, :short)]
-  for (swing, only) in players {
-    var current = Race.new(crossing.course())
-    while current.outcome() is none and current.ticks < 480 {
-      is_due = current.ticks == 0 or current.snake.head == :swinging(swing)
-      current.tick(
-        if is_due { only else rival.contact_for(rival.coming_demand(current)) } else { none }
-      )
-      if current.ticks % 8 == 0 { moments.push(current) }
-    }
-  }
-
-  moments
+  [Player.band_keys(6), :band_keys(8), :one_key(:short, 6)].flat_map(player => {
+    player.moments(crossing.course(), 480, ticks => ticks % 8 == 0)
+  })
 }
 
 fn field_of(shown: Race, support: ColorSupport) -> List<List<Cell>> {

@@ -1,28 +1,97 @@
-// Simulated players, for tests.
+// Simulated players, for tests. `Player.tap` says when each taps, and the other methods play those
+// taps on a snake, in a race or in a game.
 import ./app { App }
+import ./course { Course, shade }
 import ./crossings { Crossing }
 import ./head { Contact }
 import ./race { Race }
+import ./rival
+import ./snake { Snake }
 
-// Sets off with `contact`, and taps it again whenever the head has swung for `swing` ticks.
-pub data Player { contact: Contact, swing: Int }
+pub type Player =
+  // Sets off with `contact`, and taps it again `swing` ticks after each contact ends.
+  | one_key(contact: Contact, swing: Int)
+  // Keeps the same rhythm, with the key that the band shows for the steepest ground nearby.
+  | band_keys(swing: Int)
 
 // On Morning Ripples, these arrive after 286, 327 and 347 ticks.
-pub const j_on_5 = Player { contact: :short, swing: 5 }
-pub const k_on_6 = Player { contact: :medium, swing: 6 }
-pub const k_on_7 = Player { contact: :medium, swing: 7 }
+pub const j_on_5 = Player.one_key(:short, 5)
+pub const k_on_6 = Player.one_key(:medium, 6)
+pub const k_on_7 = Player.one_key(:medium, 7)
 
 // This is scorched there after 280.
-pub const l_on_6 = Player { contact: :long, swing: 6 }
+pub const l_on_6 = Player.one_key(:long, 6)
 
+// Returns what the player taps in the race's next tick.
 pub fn Player.tap(self, current: Race) -> Contact? {
-  if current.ticks == 0 or current.snake.head == :swinging(@swing) { @contact } else { none }
+  match self {
+    :one_key(contact, swing) => if is_due(current, swing) { contact } else { none }
+    :band_keys(swing) => if is_due(current, swing) {
+      rival.contact_for(rival.coming_demand(current))
+    } else {
+      none
+    }
+  }
 }
 
+// This counts from the last tap, so that a player can wait longer than the head can swing.
+fn is_due(current: Race, swing: Int) -> Bool {
+  for tick, tap in reverse current.taps {
+    if tap is some(contact) { return current.ticks == tick + contact.ticks + swing }
+  }
+
+  true
+}
+
+// Returns the whole race.
 pub fn Player.race(self, crossing: Crossing) -> Race {
   var current = Race.new(crossing.course())
   while current.outcome() is none { current.tick(@tap(current)) }
   current
+}
+
+// Returns the race after this many ticks, or as it ended if that was sooner.
+pub fn Player.race_for(self, take course: Course, ticks: Size) -> Race {
+  var current = Race.new(course)
+  for _ in 0..ticks { current.tick(@tap(current)) }
+  current
+}
+
+// Returns the same for each number of ticks that's wanted, up to `ticks` or the race's end.
+pub fn Player.moments(
+  self,
+  take course: Course,
+  ticks: Size,
+  is_wanted: fn(Int) -> Bool,
+) -> List<Race> {
+  var current = Race.new(course), found = List<Race>()
+  for so_far in 1..=ticks {
+    current.tick(@tap(current))
+    if not is_wanted(so_far) { continue }
+    found.push(current)
+    if current.outcome() is not none { break }
+  }
+
+  found
+}
+
+// Returns the taps of this many ticks, for a test that has no race to show the player. They're made
+// in shade that's too wide to cross in that time, so no arrival or scorching cuts them short.
+pub fn Player.taps(self, ticks: Size) -> List<Contact?> {
+  current = @race_for(Course.new([shade(4 * ticks)]), ticks)
+  expect current.ticks == ticks
+  current.taps
+}
+
+// Returns the snake after each of those taps. With no race around it, it goes on when scorched.
+pub fn Player.snakes(self, course: Course, ticks: Size) -> List<Snake> {
+  var body = Snake.new(), history = List<Snake>()
+  for tap in @taps(ticks) {
+    body.step(course, tap)
+    history.push(body)
+  }
+
+  history
 }
 
 // Plays one tick.

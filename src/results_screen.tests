@@ -5,19 +5,6 @@ import ./players { Player, k_on_6 }
 import ./rival
 import ./snake
 
-// Races the first course to its results, with each tap `swing` ticks into a swing. It uses the
-// contact that's hinted, unless it keeps to `only`.
-fn App.play(edit self, swing: Int, only: Contact? = none) {
-  @start(:ripples)
-  while @stage is not :results {
-    if @race.ticks == 0 or @race.snake.head == :swinging(swing) {
-      @tap(only else rival.contact_for(rival.coming_demand(@race)))
-    }
-
-    @tick()
-  }
-}
-
 fn frame_of(game: App, size: (Int, Int) = (80, 24)) -> Frame {
   var frame = Frame.new(size)
   draw(edit frame, game)
@@ -44,9 +31,9 @@ test "each caption has the whole of its own race's trail beneath it, and all are
   (width, height, rows) = each((80, 24, 4), (120, 40, 6), (60, 14, 1))
   (earlier_swing, swing, best_name) = each((5, 9, "Your best"), (9, 5, "Old best"))
   var game = App.new(:ripples)
-  game.play(earlier_swing)
+  Player.band_keys(earlier_swing).play(edit game)
   best = game.race
-  game.play(swing)
+  Player.band_keys(swing).play(edit game)
 
   races: List<Race> = [game.race, best, rival.Run.new(game.crossing.course()).race]
   trails = races.map(shown => trail_alone(shown, width, rows, strip.span_of(races)))
@@ -59,9 +46,13 @@ test "each caption has the whole of its own race's trail beneath it, and all are
 }
 
 test "with no best yet, a race is set beside the rival's alone, even if it was scorched" {
-  (swing, outcome) = each((5, race.Outcome.arrived), (14, race.Outcome.scorched))
+  (player, outcome) = each(
+    (Player.band_keys(5), race.Outcome.arrived),
+    (Player.one_key(:long, 14), race.Outcome.scorched),
+  )
+
   var game = App.new(:ripples)
-  game.play(swing, only: if outcome is :scorched { :long } else { none })
+  player.play(edit game)
   expect game.race.outcome() == outcome
 
   frame = frame_of(game)
@@ -74,7 +65,7 @@ test "with no best yet, a race is set beside the rival's alone, even if it was s
 test "the headline says who won and by how much, and whether it's a best" {
   var game = App.new(:ripples), headlines = List<Text>()
   for swing in [8, 5, 6, 5, 7, 4] {
-    game.play(swing)
+    Player.band_keys(swing).play(edit game)
     headlines.push(lines_of(game)[0].trim_prefix("Morning Ripples  Full   "))
   }
 
@@ -105,8 +96,8 @@ test "being scorched is no win, though it's over sooner than the rival's race" {
 
 test "each caption has its own race's time and tally, and the advice is for this run" {
   var game = App.new(:ripples)
-  game.play(9)
-  game.play(4)
+  Player.band_keys(9).play(edit game)
+  Player.band_keys(4).play(edit game)
   lines = lines_of(game)
   expect lines.filter(line => line.contains("slipped")) == [
     "This run   31.08s    rhythm 0%    early 70   late 0    slipped 0.00s",
@@ -119,7 +110,7 @@ test "each caption has its own race's time and tally, and the advice is for this
 
 test "the dunes above the trails are to the trails' scale" {
   var game = App.new(:ripples), dunes = Frame.new((80, 3))
-  game.play(6)
+  Player.band_keys(6).play(edit game)
   span = strip.span_of([game.race, game.rival.race])
   skyline.draw_overview(edit dunes, 0, 3, game.race.course, span)
   expect cells(frame_of(game))[1..4] == cells(dunes)
@@ -140,9 +131,9 @@ test "with 16 colors too, the legend has the colors of the dots" {
 
 test "in twelve rows, the legend isn't written over the rival's trail" {
   var game = App.new(:ripples)
-  game.play(9)
+  Player.band_keys(9).play(edit game)
   best = game.race
-  game.play(5)
+  Player.band_keys(5).play(edit game)
   span = strip.span_of([game.race, best, game.rival.race])
   expect trail_under(frame_of(game, (80, 12)), "Rival") == trail_alone(game.rival.race, 80, 1, span)
 }
@@ -150,12 +141,12 @@ test "in twelve rows, the legend isn't written over the rival's trail" {
 test "however short the terminal, each trail is whole if there's a row for it and its caption" {
   var game = App.new(:ripples), names: List<Str> = ["This run"], races = List<Race>()
   if each(false, true) {
-    game.play(9)
+    Player.band_keys(9).play(edit game)
     names.push("Old best")
     races.push(game.race)
   }
 
-  game.play(5)
+  Player.band_keys(5).play(edit game)
   names.push("Rival")
   races = [game.race] + races + [game.rival.race]
   for height in 1..=30 {
@@ -195,7 +186,7 @@ test "every time in the results is real time at the race's pace" {
 }
 
 test "the same taps leave the same trail, tallies and advice at any pace" {
-  player = Player { contact: each(Contact.all), swing: each(4..=8) }
+  player = Player.one_key(each(Contact.all), each(4..=8))
   pace = each(Pace.slow, Pace.steady)
   (full, slower) = (results_at(:full, player), results_at(pace, player))
   expect trail_under(frame_of(slower), "This run") == trail_under(frame_of(full), "This run")
@@ -226,7 +217,7 @@ test "the advice names the player's own mistake, whether they arrived or were sc
 
   var game = App.new(crossing)
   game.set_pace(each(Pace.all))
-  Player { contact, swing }.play(edit game)
+  Player.one_key(contact, swing).play(edit game)
   expect game.race.outcome() == outcome and game.race.ticks == ticks
   expect lines_of(game)[22] == expected
 }
@@ -248,7 +239,7 @@ test "the tally says how many ticks of sliding backward were on a white stretch"
     (Crossing.wall, Contact.medium, 7, 174, 24),
   )
 
-  tally = Player { contact, swing }.race(crossing).tally
+  tally = Player.one_key(contact, swing).race(crossing).tally
   expect tally.backslides == backslides and tally.steep_backslides == steep
 }
 
@@ -315,6 +306,11 @@ fn Seen.advice(self, crossing: Crossing, outcome: race.Outcome?) -> Str {
 // Taps on `swing`, but every `slip_every` strides on `slip`. With no contact, it follows the band.
 data Habit { contact: Contact?, swing: Int, slip: Int, slip_every: Int }
 
+fn Habit.player(self, strides: Int) -> Player {
+  swing = if strides % @slip_every == 0 { @slip } else { @swing }
+  if @contact is some(contact) { :one_key(contact, swing) } else { :band_keys(swing) }
+}
+
 fn habits() -> List<Habit> {
   var found = List<Habit>()
   for contact in [none] + Contact.all.map(one => some(one)) {
@@ -336,11 +332,9 @@ test "on any course and with any habit, the advice is the first that fits what a
 
       // A snake that can't climb out of a bush's shade never finishes.
       while current.outcome() is none and current.ticks < 1500 {
-        swing = if strides % habit.slip_every == 0 { habit.slip } else { habit.swing }
-        is_due = current.ticks == 0 or current.snake.head == :swinging(swing)
-        contact = habit.contact else rival.contact_for(rival.coming_demand(current))
-        seen.watch(edit current, if is_due { contact } else { none })
-        if is_due { strides += 1 }
+        tap = habit.player(strides).tap(current)
+        seen.watch(edit current, tap)
+        if tap is not none { strides += 1 }
       }
 
       if current.outcome() is none { continue }

@@ -1,9 +1,10 @@
 import random
 import ./crossings { Crossing }
 import ./pace { Pace }
+import ./players { Player }
 
 // Plays as a person might, by the contact that's hinted. Each tap comes between `earliest` and
-// `latest` ticks into the swing.
+// `latest` ticks into the swing. Unlike `Player.band_keys`, it rests in the shade when it's hot.
 fn play(crossing: Crossing, earliest: Int, latest: Int, seed: u64, only: Contact? = none) -> Race {
   var race = Race.new(crossing.course()), rng = random.new(seed), swing = earliest
   while race.outcome() is none and Pace.full.time(race.ticks) < 5m {
@@ -54,9 +55,9 @@ test "a player who stops tapping as soon as the head is under a bush cools off c
   var race = Race.new(each(Crossing.saddle, Crossing.pan, Crossing.wall, Crossing.noon).course())
   var rng = random.new(each(1..=10)), swing = 5
   while race.outcome() is none and not (race.head_column() > 0 and race.is_head_in_shade()) {
-    is_due = race.ticks == 0 or race.snake.head == :swinging(swing)
-    if is_due { swing = 5 + rng.below(3) }
-    race.tick(if is_due { contact_for(coming_demand(race)) } else { none })
+    tapped = Player.band_keys(swing).tap(race)
+    if tapped is not none { swing = 5 + rng.below(3) }
+    race.tick(tapped)
   }
 
   expect race.snake.heat() > 0

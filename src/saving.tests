@@ -51,13 +51,10 @@ fn press(game: HostProcess, typed: Str) -> Text {
   screen(game)
 }
 
-// Taps in the player's rhythm for this many ticks.
+// Types the player's taps for this many ticks.
 fn play(game: HostProcess, player: Player, pace: Pace, ticks: Size) {
-  for tick in 0..ticks {
-    if tick % (player.contact.ticks + player.swing) == 0 {
-      game.type_text("{keys.letter(player.contact)}")
-    }
-
+  for tap in player.taps(ticks) {
+    if tap is some(contact) { game.type_text("{keys.letter(contact)}") }
     wait(pace.tick_time)
   }
 }

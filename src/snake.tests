@@ -1,7 +1,9 @@
 import ./course { sand }
+import ./players { Player, l_on_6 }
 import ./rival
 
 const flat = Course.new([])
+const j_on_6 = Player.one_key(:short, 6)
 
 // Draws the body from head to tail, with # for a planted segment.
 fn pattern(snake: Snake) -> Text {
@@ -14,23 +16,14 @@ fn Snake.stride(edit self, contact: Contact, swing: Int) {
   for _ in 1..contact.ticks + swing { @step(flat, none) }
 }
 
-// Returns the snake after each of 300 ticks at a steady rhythm.
-fn run(course: Course, contact: Contact, swing: Int) -> List<Snake> {
-  var snake = Snake.new(), history = List<Snake>()
-  for tick in 0..300 {
-    snake.step(course, if tick % (contact.ticks + swing) == 0 { contact } else { none })
-    history.push(snake)
-  }
-
-  history
-}
-
 fn distance(contact: Contact, swing: Int, slope: Slope = 0) -> Int {
-  run(Course.new([sand(2000, slope)]), contact, swing)[299].segments[0].position - start
+  history = Player.one_key(contact, swing).snakes(Course.new([sand(2000, slope)]), 300)
+  history[299].segments[0].position - start
 }
 
 fn slips(contact: Contact, swing: Int, slope: Slope) -> Bool {
-  run(Course.new([sand(2000, slope)]), contact, swing).any(snake => snake.footing.is_slipping())
+  history = Player.one_key(contact, swing).snakes(Course.new([sand(2000, slope)]), 300)
+  history.any(snake => snake.footing.is_slipping())
 }
 
 test "each contact makes a patch of its own length, which passes down the body" {
@@ -110,19 +103,19 @@ test "a slope beneath only lifted segments demands nothing" {
 }
 
 test "sliding back loses the flow" {
-  history = run(Course.new([sand(100), sand(100, 10)]), :short, 6)
+  history = j_on_6.snakes(Course.new([sand(100), sand(100, 10)]), 300)
   first_slip = history.find_where(snake => snake.footing.is_slipping()) else panic("no slip")
   expect history[first_slip - 1].flow == 4 and history[first_slip].flow == 0
 }
 
 test "longer contacts soak up more heat" {
   course = Course.new([sand(2000)])
-  heats = Contact.all.map(contact => run(course, contact, 6)[150].heat())
+  heats = Contact.all.map(contact => Player.one_key(contact, 6).snakes(course, 300)[150].heat())
   expect heats[0] < heats[1] < heats[2]
 }
 
 test "heat stays in the segment that gained it" {
-  var snake = copy run(Course.new([sand(2000)]), :long, 6)[100]
+  var snake = copy l_on_6.snakes(Course.new([sand(2000)]), 300)[100]
   before = snake
   snake.step(flat, none)
   expect snake.segments.map(segment => segment.heat)
@@ -130,8 +123,9 @@ test "heat stays in the segment that gained it" {
 }
 
 test "lying down misses the beat in the sun, but not in the shade" {
-  expect run(Course.new([sand(2000)]), :short, 30)[280].segments[0].is_off_beat
-  expect not run(flat, :short, 30)[280].segments[0].is_off_beat
+  dawdler = Player.one_key(:short, 30)
+  expect dawdler.snakes(Course.new([sand(2000)]), 300)[280].segments[0].is_off_beat
+  expect not dawdler.snakes(flat, 300)[280].segments[0].is_off_beat
 }
 
 test "a slide speeds up with each unit of grip that's lacking, to a column a tick" {
@@ -160,14 +154,14 @@ test "over a crest or a trough, the steeper side counts, or in a tie the one nea
 }
 
 test "sliding forward keeps the flow" {
-  history = run(Course.new([sand(100), sand(100, -10)]), :short, 6)
+  history = j_on_6.snakes(Course.new([sand(100), sand(100, -10)]), 300)
   slides = history.filter(snake => snake.footing.slide() > 0)
   expect slides.size > 20 and slides.all(snake => snake.flow == 4)
 }
 
 test "a planted segment heats faster while the snake slides, in either direction" {
   (slope, gain) = each((0, 10), (10, 16), (-10, 16))
-  history = run(Course.new([sand(60), sand(2000, slope)]), :short, 6)
+  history = j_on_6.snakes(Course.new([sand(60), sand(2000, slope)]), 300)
   (before, after) = (history[79].segments[0], history[80].segments[0])
   expect after.is_planted and after.heat - before.heat == gain
 }

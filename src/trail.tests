@@ -1,13 +1,11 @@
 import ./course { Course, sand }
 import ./head { Contact }
-import ./snake { Snake }
+import ./players { Player }
 
 // Returns the trail of 120 ticks at a steady rhythm.
 fn trail_of(contact: Contact, swing: Int, slope: course.Slope = 0) -> Trail {
-  ground = Course.new([sand(500, slope)])
-  var body = Snake.new(), trail = Trail.new()
-  for tick in 0..120 {
-    body.step(ground, if tick % (contact.ticks + swing) == 0 { contact } else { none })
+  var trail = Trail.new()
+  for body in Player.one_key(contact, swing).snakes(Course.new([sand(500, slope)]), 120) {
     trail.press(body.segments, body.footing.is_slipping())
   }
 
