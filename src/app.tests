@@ -1,30 +1,18 @@
-import ./players { j_on_5, k_on_6, k_on_7 }
+import ./players { Player, j_on_5, k_on_6, k_on_7 }
 import ./snake { Snake }
-
-// Plays to the results as the rival would, after lying in the first shade for `delay` ticks more.
-fn App.finish(edit self, delay: Int) {
-  @tap(:short)
-  for _ in 0..delay { @tick() }
-  while @stage is not :results {
-    if rival.tap(@race) is some(contact) { @tap(contact) }
-    @tick()
-  }
-}
 
 test "only a faster arrival replaces the best, and each course has its own" {
   var game = App.new(:ripples)
-  game.start(:ripples)
-  game.finish(40)
+  Player.late_rival(:short, 40).play(edit game)
   first = game.race.ticks
   expect game.is_new_best() and game.best(:ripples) is none
 
-  game.start(:ripples)
-  game.finish(each(40, 50))
+  Player.late_rival(:short, each(40, 50)).play(edit game)
   expect not game.is_new_best()
 
   game.start(:ripples)
   expect game.best(:ripples)?.ticks == first
-  game.finish(30)
+  Player.late_rival(:short, 30).finish(edit game)
   expect game.is_new_best() and game.best(:ripples)?.ticks == first
 
   game.start(:saddle)
@@ -50,8 +38,7 @@ test "a race that's scorched or given up is no best, however short" {
 
 test "taps that run on past the finish don't dismiss the results" {
   var game = App.new(:ripples)
-  game.start(:ripples)
-  game.finish(1)
+  Player.late_rival(:short, 1).play(edit game)
   game.tap(:short)
   game.toggle_pause()
   game.tick()

@@ -3,7 +3,6 @@ import tasks
 import ./crossings { Crossing }
 import ./pace { Pace }
 import ./players { Player, j_on_5, k_on_6, k_on_7 }
-import ./rival
 
 with Fs, Disk, FileInfo, FileControl = FakeDisk.new()
 
@@ -11,7 +10,12 @@ fn ripples_at(pace: Pace) -> Category { Category { crossing: :ripples, pace } }
 
 fn bests_of(runs: [(Pace, Player)]) -> Bests {
   var all = Bests.new()
-  for (pace, player) in runs { all.put(ripples_at(pace), player.race(:ripples)) }
+  for (pace, player) in runs {
+    best = player.race(:ripples)
+    if best.outcome() != :arrived { panic("only an arrival can be a best") }
+    all.put(ripples_at(pace), best)
+  }
+
   all
 }
 
@@ -30,10 +34,7 @@ test "every best comes back whole, on its own course and at its own pace" {
   for crossing in Crossing.all {
     for pace in Pace.all {
       // Each lies in the first shade for a different time.
-      var best = Race.new(crossing.course())
-      best.tick(:short)
-      for _ in 0..30 + Int(pace) { best.tick(none) }
-      while best.outcome() is none { best.tick(rival.tap(best)) }
+      best = Player.late_rival(:short, 31 + Int(pace)).race(crossing)
       all.put(Category { crossing, pace }, best)
     }
   }
@@ -51,12 +52,7 @@ test "the file keeps the faster at each pace, and what it's not offered" {
 test "in a tie, the file keeps the one that it has" {
   // These wait for the same time in the first shade, after different taps.
   ties = [Contact.short, Contact.medium].map(contact => {
-    var best = Race.new(Crossing.ripples.course()), one = Bests.new()
-    best.tick(contact)
-    for _ in 0..60 { best.tick(none) }
-    while best.outcome() is none { best.tick(rival.tap(best)) }
-    one.put(ripples_at(:full), best)
-    one
+    bests_of([(:full, Player.late_rival(contact, 61))])
   })
 
   first = each(0, 1)

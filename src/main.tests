@@ -3,11 +3,9 @@ import sockets { FakeSignals }
 import system { FakeEnv, FakeLog, FakeStdin, FakeStdout }
 import unix { FakeTerminal }
 import extra/tui
-import ./crossings { Crossing }
 import ./frames { cells }
 import ./keys
-import ./race { Race }
-import ./rival
+import ./players { Player }
 
 with Env = FakeEnv.new(),
   Log = FakeLog.new(),
@@ -32,13 +30,11 @@ test "a whole race is played in real time at each pace, and its results are show
 
   // Type the rival's taps, each halfway through the tick before it's due. The first tick was
   // timed before the pace was changed.
-  var rehearsal = Race.new(Crossing.ripples.course())
-  while rehearsal.outcome() is none {
-    if rival.tap(rehearsal) is some(contact) {
-      Stdin.after(70ms + tick_time * rehearsal.ticks + tick_time / 2, "{keys.letter(contact)}")
+  rehearsal = Player.rival.race(:ripples)
+  for tick, tap in rehearsal.taps {
+    if tap is some(contact) {
+      Stdin.after(70ms + tick_time * tick + tick_time / 2, "{keys.letter(contact)}")
     }
-
-    rehearsal.tick(rival.tap(rehearsal))
   }
 
   Stdin.after(tick_time * rehearsal.ticks + 3s, "q")

@@ -13,6 +13,13 @@ pub type Player =
   | one_key(contact: Contact, swing: Int)
   // Keeps the same rhythm, with the key that the band shows for the steepest ground nearby.
   | band_keys(swing: Int)
+  // Taps as the rival would.
+  | rival
+  // Sets off with `first`, lies in the shade until `delay` ticks are up, and then taps as the rival
+  // would.
+  | late_rival(first: Contact, delay: Size)
+  // Taps each contact after each of the numbers of ticks that are listed with it.
+  | scripted(List<(Contact, List<Int>)>)
 
 // On Morning Ripples, these arrive after 286, 327 and 347 ticks.
 pub const j_on_5 = Player.one_key(:short, 5)
@@ -31,6 +38,10 @@ pub fn Player.tap(self, current: Race) -> Contact? {
     } else {
       none
     }
+    :rival => rival.tap(current)
+    :late_rival(first, _) if current.ticks == 0 => first
+    :late_rival(_, delay) => if current.ticks < delay { none } else { rival.tap(current) }
+    :scripted(script) => script.first_where(((_, ticks)) => ticks.has(current.ticks))?.0
   }
 }
 

@@ -1,14 +1,12 @@
 import ./frames { cells }
-import ./players { j_on_5, k_on_6, k_on_7 }
-import ./rival
+import ./players { Player, j_on_5, k_on_6, k_on_7 }
 
 // Returns a race on The Saddle after the rival's taps have brought the head to `column`.
 fn game_at(column: Int) -> App {
   var game = App.new(:saddle)
   game.start(:saddle)
   while game.race.head_column() < column and game.race.outcome() is none {
-    if rival.tap(game.race) is some(contact) { game.tap(contact) }
-    game.tick()
+    Player.rival.step(edit game)
   }
 
   game
@@ -104,7 +102,7 @@ test "the ghost has a time in the heading, a marker on the map and the horizon, 
 
   game.start(:ripples)
   (player, is_ahead) = each((k_on_7, true), (j_on_5, false))
-  while game.race.ticks < 100 { player.step(edit game) }
+  player.play_to(edit game, 100)
   lines = lines_of(game)
   expect lines[0].ends_with(" 10.00s   ghost ○ 32.70s   rival ▽ 29.70s")
   expect (column_of('○', lines[1..2]) > column_of('▼', lines[1..2])) == is_ahead
@@ -128,8 +126,7 @@ test "whenever the band shows its mark, the last row explains it, and still has 
   var game = App.new(:wall), marked = 0
   game.start(:wall)
   while game.stage is :racing {
-    if rival.tap(game.race) is some(contact) { game.tap(contact) }
-    game.tick()
+    Player.rival.step(edit game)
     if game.race.ticks % 10 != 0 { continue }
     lines = lines_of(game)
     expect lines[23].ends_with("p pause   r restart   esc courses   q quit")

@@ -82,12 +82,7 @@ test "the headline says who won and by how much, and whether it's a best" {
 
 test "being scorched is no win, though it's over sooner than the rival's race" {
   var game = App.new(:ripples)
-  game.start(:ripples)
-  while game.stage is not :results {
-    if game.race.ticks is 0 | 8 | 16 | 24 { game.tap(:short) }
-    game.tick()
-  }
-
+  Player.scripted([(:short, [0, 8, 16, 24])]).play(edit game)
   expect game.race.ticks < game.rival.race.ticks
   lines = lines_of(game)
   expect lines[0] == "Morning Ripples  Full   Scorched before the shade."
@@ -245,14 +240,9 @@ test "the tally says how many ticks of sliding backward were on a white stretch"
 
 test "a player who changed to l in time, and slid on the white stretch, is told to tap earlier" {
   var game = App.new(:wall)
-  game.start(:wall)
-  while game.stage is not :results {
-    tick = game.race.ticks
-    if tick is 0 | 9 | 18 | 27 | 36 { game.tap(:short) }
-    if 45 <= tick <= 241 and (tick - 45) % 14 == 0 { game.tap(:long) }
-    if tick >= 331 and (tick - 331) % 14 == 0 { game.tap(:long) }
-    game.tick()
-  }
+  climb = List.filled_by(15, stride => 45 + 14 * stride)
+  after_rest = List.filled_by(21, stride => 331 + 14 * stride)
+  Player.scripted([(:short, [0, 9, 18, 27, 36]), (:long, climb + after_rest)]).play(edit game)
 
   lines = lines_of(game)
   expect lines.any(line => line.starts_with("This run   42.91s"))

@@ -3,7 +3,6 @@ import extra/tui { Frame }
 import ./frames { cells, hue }
 import ./pace { Pace }
 import ./players { Player, j_on_5, k_on_6, k_on_7, l_on_6 }
-import ./rival
 import ./race
 import ./crossings
 import ./snake { Snake }
@@ -42,15 +41,16 @@ fn Game.wait(edit self, ticks: Int) {
   }
 }
 
-// Plays to the results as the rival would, after `delay` ticks more in the first shade. It leaves
-// out the screen until then, for speed.
-fn Game.finish(edit self, delay: Int = 0) {
-  if delay > 0 { @state.tap(:short) }
-  for _ in 0..delay { @state.tick() }
-  while @state.stage is not :results {
-    if rival.tap(@state.race) is some(contact) { @state.tap(contact) }
-    tick(edit @state, file: none)
-  }
+// Plays on to the results. It leaves out the screen until then, for speed.
+fn Game.finish(edit self, player: Player) {
+  player.finish(edit @state)
+  if @state.saving is :due { save(edit @state, file: none) }
+}
+
+// Does the same, and returns the results.
+fn Game.results(edit self, player: Player) -> Frame {
+  @finish(player)
+  @render()
 }
 
 test "each key plants a patch of its own length at the next tick" {
@@ -121,19 +121,19 @@ test "the screen says how to start, and warns a snake that lies down on the sand
 
 test "the results set this run beside the rival's, and then beside the best too" {
   var game = Game()
-  game.finish(delay: 60)
+  game.finish(:late_rival(:short, 60))
   first = game.render().text()
   expect first.contains("behind the rival. Your best yet!") and not first.contains("Old best")
   expect first.contains("This run") and first.contains("Rival      20.79s    rhythm 100%")
 
   game.press("r")
-  game.finish()
+  game.finish(:rival)
   second = game.render().text()
   expect second.contains("A dead heat.") and second.contains("This run   20.79s")
   expect second.contains("Old best")
 
   game.press("r")
-  game.finish(delay: 60)
+  game.finish(:late_rival(:short, 60))
   expect game.render().text().contains("Your best  20.79s")
 }
 
@@ -180,7 +180,7 @@ test "in the list of courses, j and k move and Space starts, with no tap" {
 
 test "no key that taps takes the results away" {
   var game = Game()
-  game.finish()
+  game.finish(:rival)
   results = game.render().text()
   game.press("jkl123 JKL")
   game.wait(3)
@@ -189,7 +189,7 @@ test "no key that taps takes the results away" {
 
 test "Enter goes on from the results to the next course, and the list shows the best" {
   var game = Game()
-  game.finish()
+  game.finish(:rival)
   game.press("\r")
   expect game.state.crossing == :saddle and game.state.stage is :racing
   game.press(escape)
@@ -198,7 +198,7 @@ test "Enter goes on from the results to the next course, and the list shows the 
 
 test "q quits from every screen" {
   var game = Game()
-  each(game.press(escape), game.press("k"), game.press("p"), game.finish())
+  each(game.press(escape), game.press("k"), game.press("p"), game.finish(:rival))
   game.press("q")
   expect game.session.has_quit()
 }
@@ -208,7 +208,7 @@ test "every screen can be drawn at any size" {
   var game = Game(size)
   game.press("k")
   game.wait(3)
-  game.finish()
+  game.finish(:rival)
   _ = game.render()
   game.press(escape)
   game.wait(3)
@@ -233,7 +233,7 @@ type Pause = Int where 0 <= it <= 12
 
 test "no keys take a best time away, or break a screen" (inputs: List<Input>) {
   var game = Game((30, 20))
-  game.finish(delay: 30)
+  game.finish(:late_rival(:short, 30))
   ticks = game.state.race.ticks
   for input in inputs {
     match input {
@@ -266,7 +266,7 @@ test "a short terminal still shows the head and the gauges" {
 
 test "in a short terminal, a line of words is whole or left out, and never mixed with another" {
   var game = Game()
-  each(game.press(escape), game.press("k"), game.finish())
+  each(game.press(escape), game.press("k"), game.finish(:rival))
   game.wait(1)
   full_size = lines_of_words(game.render())
   for height in 1..24 {
@@ -302,7 +302,7 @@ test "Left and Right change the pace in the list, stop at the ends, and do nothi
 
   game.press("\r" + right + "p" + "p" + right)
   expect game.heading().starts_with("Morning Ripples  Slow ")
-  game.finish()
+  game.finish(:rival)
   game.press(right)
   expect game.heading().starts_with("Morning Ripples  Slow ")
   game.press("\r")
@@ -373,12 +373,6 @@ fn Game.play_to(edit self, player: Player, ticks: Size) {
   }
 
   expect @state.race.ticks == ticks
-}
-
-// Plays to the results, with no screen until then, and returns them.
-fn Game.results(edit self, player: Player) -> Frame {
-  player.finish(edit @state)
-  @render()
 }
 
 test "in a pause, Left and Right change the pace, the times and the notice, and nothing else" {
