@@ -1,4 +1,4 @@
-import ./players { Player, j_on_5, k_on_6, k_on_7 }
+import ./players { Player, Tick, j_on_5, k_on_6, k_on_7 }
 import ./snake { Snake }
 
 test "only a faster arrival replaces the best, and each course has its own" {
@@ -214,8 +214,6 @@ test "a pause brings in the new pace's ghost, level in time, or where it finishe
     expect game.ghost?.snake == best.snake
   }
 }
-
-type Tick = Int where 0 <= it < 327
 
 test "however the pace is changed, the race is the same, and is a best only if it kept to one" (
   pauses: List<(Tick, List<Pace>)>,

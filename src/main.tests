@@ -4,6 +4,7 @@ import system { FakeEnv, FakeLog, FakeStdin, FakeStdout }
 import unix { FakeTerminal }
 import extra/tui
 import ./frames { cells }
+import ./keyboard { ctrl_c, escape, left }
 import ./keys
 import ./players { Player }
 
@@ -26,7 +27,7 @@ test "q quits, and the terminal is put back" {
 test "a whole race is played in real time at each pace, and its results are shown" {
   run_as_written()
   (lefts, tick_time) = each((0, 70ms), (1, 100ms), (2, 140ms))
-  Stdin.after(10ms, "\x1b[D".repeat(lefts) + "\r")
+  Stdin.after(10ms, left.repeat(lefts) + "\r")
 
   // Type the rival's taps, each halfway through the tick before it's due. The first tick was
   // timed before the pace was changed.
@@ -46,7 +47,7 @@ test "a whole race is played in real time at each pace, and its results are show
 
 test "Ctrl-C isn't a success" {
   run_as_written()
-  Stdin.after(1s, "\x03")
+  Stdin.after(1s, ctrl_c)
   expect main() == 130
 }
 
@@ -88,10 +89,10 @@ test "a key with Alt leaves a paused race as it was, and Esc alone then shows th
   run_as_written()
   Stdin.after(10ms, "\rk")
   Stdin.after(385ms, "p")
-  for i, key in ["b", "q", "j", "\x1b[D"] { Stdin.after(1s + 200ms * i, "\x1b{key}") }
+  for i, key in ["b", "q", "j", left] { Stdin.after(1s + 200ms * i, "\x1b{key}") }
   is_left = each(false, true)
-  if is_left { Stdin.after(2s, "\x1b") }
-  Stdin.after(3s, "\x03")
+  if is_left { Stdin.after(2s, escape) }
+  Stdin.after(3s, ctrl_c)
   expect main() == 130
 
   lines = last_screen().text().lines().map(line => "{line.trim()}")
@@ -122,7 +123,7 @@ fn keys_with_alt() -> List<Text> {
 fn drawn_with(lead_in: [(Duration, Str)], start: Duration, typed: [Text]) -> List<u8> {
   for (time, key) in lead_in { Stdin.after(time, key) }
   for i, key in typed { Stdin.after(start + 70ms * i, key) }
-  Stdin.after(start + 12s, "\x03")
+  Stdin.after(start + 12s, ctrl_c)
   before = Stdout.out.size
   expect main() == 130
   copy Stdout.out[before..]

@@ -29,6 +29,9 @@ pub const k_on_7 = Player.one_key(:medium, 7)
 // This is scorched there after 280.
 pub const l_on_6 = Player.one_key(:long, 6)
 
+// A tick of `k_on_6`'s race there.
+pub type Tick = Int where 0 <= it < 327
+
 // Returns what the player taps in the race's next tick.
 pub fn Player.tap(self, current: Race) -> Contact? {
   match self {

@@ -90,9 +90,9 @@ test "a race's trail shows its missed beats and its slides" {
   expect qualities == if worst is :clean { [Quality.clean] } else { [:clean, worst] }
 }
 
-data Stride { contact: Contact, swing: Pause }
+data Stride { contact: Contact, swing: SwingTicks }
 
-type Pause = Int where 0 <= it <= 20
+type SwingTicks = Int where 0 <= it <= 20
 
 // This works out each tick's grip and demand from the spec's words, and watches what really moves.
 test "whatever the taps, the snake slides only when it lacks grip" (

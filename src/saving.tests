@@ -5,6 +5,7 @@ import server/scenarios {
   HostProcess, read_file_bytes, remove_file, start_command, wait, write_file,
 }
 import ./crossings { Crossing }
+import ./keyboard { ctrl_c, escape, left, right }
 import ./keys
 import ./lettering { seconds }
 import ./main
@@ -12,9 +13,6 @@ import ./pace { Pace }
 import ./players { Player, j_on_5, k_on_6, k_on_7, l_on_6 }
 
 const home_file = "home/.sidewinder-bests"
-const left = "\x1b[D"
-const right = "\x1b[C"
-const ctrl_c = "\x03"
 
 fn at_home(story: fn()) {
   scenarios.run(
@@ -147,10 +145,10 @@ test "the demonstration, a scorching and an abandoned race save nothing" with sc
     _ = press(game, "jj\r")
     expect k_on_6.race(:pan).ticks == 395
     expect finish(game, k_on_6, :full, :pan).contains("This run   scorched")
-    _ = press(game, "\x1b")
+    _ = press(game, escape)
     _ = press(game, "kk\r")
     play(game, k_on_6, :full, 160)
-    _ = press(game, "\x1b")
+    _ = press(game, escape)
     quit(game)
     expect read_file_bytes(home_file) is none and listed_bests() == ["", "", ""]
   })
@@ -210,7 +208,7 @@ test "a best that isn't saved lasts, and the next save that works includes it" w
     expect press(game, "r").contains("ghost ○ 22.89s")
 
     write_file("later/other", "")
-    _ = press(game, "\x1b")
+    _ = press(game, escape)
     _ = press(game, left + "\r")
     results = finish(game, k_on_6, :steady)
     expect results.contains("This run   32.70s") and not results.contains("Not saved")
@@ -309,7 +307,7 @@ test "whichever saves fail, my best is saved when I quit, or else I'm told" (
     var kept: List<u8>? = none, fastest: Size? = none, saved: Size? = none
     _ = press(game, "\r")
     for round in rounds {
-      _ = press(game, if round.leaves_by_list { "\x1b" } else { "r" })
+      _ = press(game, if round.leaves_by_list { escape } else { "r" })
       if round.leaves_by_list { _ = press(game, "\r") }
       set_damaged(edit kept, not round.can_save)
       player = round.racer.player()

@@ -1,15 +1,12 @@
 // A Session runs the view with no terminal.
 import extra/tui { Frame }
 import ./frames { cells, hue }
+import ./keyboard { down, escape, left, right, up }
 import ./pace { Pace }
-import ./players { Player, j_on_5, k_on_6, k_on_7, l_on_6 }
+import ./players { Player, Tick, j_on_5, k_on_6, k_on_7, l_on_6 }
 import ./race
 import ./crossings
 import ./snake { Snake }
-
-const escape = "\x1b"
-const left = "\x1b[D"
-const right = "\x1b[C"
 
 const usual_pause = "Paused. ← → change the pace. Tap to go on."
 const mixed_pause = "Paused. Mixed paces can't be a best. ← → change the pace. Tap to go on."
@@ -157,9 +154,9 @@ test "the list of courses wraps around, and Enter races the chosen one" {
   var game = Game()
   game.press(escape)
   expect game.render().text().contains("> Morning Ripples")
-  game.press("\x1b[A")
+  game.press(up)
   expect game.render().text().contains("> High Noon")
-  game.press("\x1b[B\x1b[B")
+  game.press(down + down)
   game.wait(20)
   expect game.state.race.ticks == 20
   game.press("\r")
@@ -227,9 +224,9 @@ type Input =
   | down
   | slower
   | faster
-  | wait(Pause)
+  | wait(WaitTicks)
 
-type Pause = Int where 0 <= it <= 12
+type WaitTicks = Int where 0 <= it <= 12
 
 test "no keys take a best time away, or break a screen" (inputs: List<Input>) {
   var game = Game((30, 20))
@@ -244,10 +241,10 @@ test "no keys take a best time away, or break a screen" (inputs: List<Input>) {
       :restart => game.press("r")
       :enter => game.press("\r")
       :back => game.press(escape)
-      :down => game.press("\x1b[B")
+      :down => game.press(down)
       :slower => game.press(left)
       :faster => game.press(right)
-      :wait(pause) => game.wait(pause)
+      :wait(length) => game.wait(length)
     }
   }
 
@@ -569,8 +566,6 @@ test "a change of pace before the first tap isn't called mixed" {
   game.press("p")
   expect not game.results(k_on_6).text().contains("Mixed")
 }
-
-type Tick = Int where 0 <= it < 327
 
 // For speed, only the pauses and the results are drawn.
 test "however the pace is changed, I'm warned before a best is lost, and told why after" (
