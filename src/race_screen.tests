@@ -25,6 +25,10 @@ fn lines_of(game: App) -> List<Text> {
   frame.text().lines().map(line => "{line.trim_end()}")
 }
 
+fn markers_on_map(game: App) -> List<Char> {
+  lines_of(game)[1].char_list().filter(glyph => glyph is '▼' | '▽' | '○')
+}
+
 test "the gauges follow a snake that climbs well, and then loses its grip and its rhythm" {
   var game = game_at(70)
   expect lines_of(game)[21..23] == [
@@ -120,6 +124,15 @@ test "the ghost has a time in the heading, a marker on the map and the horizon, 
 
 fn column_of(glyph: Char, lines: [Text]) -> Int {
   lines.filter_map(line => line.char_list().find(glyph)).first() else panic("there's no {glyph}")
+}
+
+test "where markers meet, the player's hides the rival's, and both hide the ghost's" {
+  var game = App.new(:ripples)
+  Player.rival.play(edit game)
+  game.start(:ripples)
+  expect markers_on_map(game) == ['▼']
+  Player.scripted([(:short, [0])]).play_to(edit game, 100)
+  expect markers_on_map(game) == ['▼', '▽'] and lines_of(game)[0].contains("ghost ○ 20.79s")
 }
 
 test "whenever the band shows its mark, the last row explains it, and still has the other keys" {

@@ -1,7 +1,7 @@
 import ./crossings { Crossing }
 import ./frames { Cell, cells, hue }
 import ./head { Contact }
-import ./players { Player, k_on_6 }
+import ./players { Player, j_on_5, k_on_6 }
 import ./rival
 import ./snake
 
@@ -157,6 +157,22 @@ test "however short the terminal, each trail is whole if there's a row for it an
   }
 }
 
+test "as the terminal shortens, the dunes go, and then the legend, the advice and the keys" {
+  var game = App.new(:ripples)
+  j_on_5.play(edit game)
+  k_on_6.play(edit game)
+  for height in 7..=11 {
+    frame = frame_of(game, (80, height))
+    text = frame.text()
+    dune_rows = text.lines().count(line => line.char_list().any(glyph => glyph is '▁'..='█'))
+    expect dune_rows == if height == 11 { 1 } else { 0 }
+    expect text.contains("off the beat") == (height >= 10)
+    expect text.contains("A clean rhythm.") == (height >= 9)
+    expect text.contains("r race again") == (height >= 8)
+    for name in ["This run", "Your best", "Rival"] { expect trail_under(frame, name).size == 1 }
+  }
+}
+
 fn results_at(pace: Pace, player: Player) -> App {
   var game = App.new(:ripples)
   game.set_pace(pace)
@@ -215,6 +231,13 @@ test "the advice names the player's own mistake, whether they arrived or were sc
   Player.one_key(contact, swing).play(edit game)
   expect game.race.outcome() == outcome and game.race.ticks == ticks
   expect lines_of(game)[22] == expected
+}
+
+test "a player who was early as often as late is told that they're dragging" {
+  var game = App.new(:ripples)
+  Player.scripted([(:short, [0, 6, 16])]).play(edit game)
+  expect game.race.outcome() == :scorched and game.race.ticks == 139
+  expect game.race.tally == Tally { early: 1, late: 1 } and lines_of(game)[22] == dragging
 }
 
 expect mistake(Tally { early: 9, on_beat: 20, late: 2 }) == rushing

@@ -51,7 +51,7 @@ test "no course is won by keeping to one contact" {
 }
 
 // The tail of a resting snake ends up ahead of its head, so a later stop can leave it in the sun.
-test "a player who stops tapping as soon as the head is under a bush cools off completely" {
+test "ten players who stop as soon as the head is under a bush cool off, on each course with one" {
   var race = Race.new(each(Crossing.saddle, Crossing.pan, Crossing.wall, Crossing.noon).course())
   var rng = random.new(each(1..=10)), swing = 5
   while race.outcome() is none and not (race.head_column() > 0 and race.is_head_in_shade()) {
@@ -63,4 +63,20 @@ test "a player who stops tapping as soon as the head is under a bush cools off c
   expect race.snake.heat() > 0
   for _ in 0..150 { race.tick(none) }
   expect race.outcome() is none and race.snake.heat() == 0
+}
+
+test "on The Wall, a snake that stops that soon can slip back into the sun, and need one more tap" {
+  climb: List<(Contact, List<Int>)> = [
+    (:short, [0, 9, 18, 27, 35, 42]),
+    (:medium, [50, 61, 71]),
+    (:long, [80, 93, 107, 119, 133, 146, 159, 172]),
+    (:short, [185, 193]),
+  ]
+
+  wall = Crossing.wall.course()
+  expect Player.scripted(climb).race_for(wall, 200).is_head_in_shade()
+  stopped = Player.scripted(climb).race_for(wall, 300)
+  expect stopped.outcome() == :scorched and stopped.ticks == 263
+  rested = Player.scripted(climb + [(:short, [200])]).race_for(wall, 300)
+  expect rested.outcome() is none and rested.ticks == 300 and rested.snake.heat() == 0
 }

@@ -120,6 +120,37 @@ test "a best is saved as the snake arrives, and comes back whole after a kill" w
   })
 }
 
+test "each course and pace keeps its own best, from one game to the next" with scenarios {
+  at_home(() => {
+    for (player, crossing, pace, choice) in [
+      (j_on_5, Crossing.ripples, Pace.full, ""),
+      (Player.one_key(:medium, 5), Crossing.saddle, Pace.full, "j"),
+      (j_on_5, Crossing.pan, Pace.full, "jj"),
+      (k_on_6, Crossing.saddle, Pace.steady, "j{left}"),
+      (k_on_7, Crossing.pan, Pace.slow, "jj{left}{left}"),
+    ] {
+      game = open_game()
+      _ = press(game, choice + "\r")
+      _ = finish(game, player, pace, crossing)
+      quit(game)
+    }
+
+    sixth = open_game()
+    listed = ["", left, left].map(key => {
+      press(sixth, key).lines()[1..6].map(line => "{(line.cut_text("best ").1 else "").trim()}")
+    })
+
+    expect listed == [
+      ["20.02s", "29.26s", "28.00s", "", ""],
+      ["", "44.00s", "", "", ""],
+      ["", "", "61.18s", "", ""],
+    ]
+
+    expect press(sixth, "jj\r").contains("ghost ○ 61.18s")
+    quit(sixth)
+  })
+}
+
 test "two games open at once lose nothing" with scenarios {
   at_home(() => {
     games = [open_game(), open_game()]

@@ -2,6 +2,7 @@
 // Left and Right are in pace.tests, and short terminals are in sizes.tests.
 import ./frames { cells, hue }
 import ./keyboard { down, escape, left, right }
+import ./players { l_on_6 }
 import ./race
 import ./sessions { Game }
 
@@ -134,6 +135,44 @@ test "q quits from every screen" {
   each(game.press(escape), game.press("k"), game.press("p"), game.finish(:rival))
   game.press("q")
   expect game.session.has_quit()
+}
+
+test "capitals work as small letters do" {
+  var game = Game()
+  game.press(escape)
+  game.press("JJK")
+  expect game.render().text().contains("> The Saddle")
+  game.press("\rj")
+  game.wait(3)
+  game.press("P")
+  expect game.render().text().contains("Paused.") and game.heading().contains(" 0.21s ")
+  game.press("R")
+  expect game.render().text().contains("to set off")
+  expect game.heading().starts_with("The Saddle ") and game.heading().contains(" 0.00s ")
+  game.press("Q")
+  expect game.session.has_quit()
+}
+
+test "Enter does nothing in a race, and leads from the last course's results to the first course" {
+  var game = Game()
+  game.state.start(:noon)
+  for (ticks, key, shown) in [
+    (0, "", "to set off"),
+    (100, "p", "Paused."),
+    (100, "p", "7.00s"),
+    (223, "", "Scorched!"),
+  ] {
+    l_on_6.play_to(edit game.state, ticks)
+    game.press(key)
+    before = game.state
+    game.press("\r")
+    expect game.state == before and game.render().text().contains(shown)
+  }
+
+  game.finish(l_on_6)
+  game.press("\r")
+  expect game.heading().starts_with("Morning Ripples ")
+  expect game.render().text().contains("to set off")
 }
 
 type Input =
