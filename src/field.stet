@@ -1,9 +1,8 @@
 // The sand from above, with the snake, its tracks and its ghost.
 import extra/tui { Frame }
-import ./course { Course, column_at }
-import ./heat { max_heat }
+import ./course { Ground, column_at }
 import ./paint { Picture, Rgb, rgb }
-import ./palette
+import ./palette { Colors, Scheme }
 import ./race { Race }
 import ./snake { Segment, Snake, segment_count }
 import ./trail { Spot }
@@ -15,45 +14,47 @@ pub const rows = segment_count / 2 + 1
 pub fn left_edge(body: Snake, width: Size) -> Int { body.middle_column() - width * 2 / 5 }
 
 pub fn draw(edit frame: Frame, top: Int, current: Race, ghost: Snake? = none) {
+  scheme = Colors.scheme()
   left = left_edge(current.snake, frame.columns)
   var picture = Picture.new(frame.columns, rows, (x, y) => {
-    palette.fitted(sand_at(current.course, left + x, y / 2))
+    ground = current.course.ground(left + x)
+    scheme.bare(ground, is_textured(ground, left + x, y / 2))
   })
 
-  if ghost is some(body) { draw_ghost(edit picture, body, left) }
+  if ghost is some(body) { draw_ghost(edit picture, body, left, scheme.ghost) }
   for lane in 0..segment_count {
     for x in 0..picture.width {
       mark = current.trail.marks.get(Spot { lane, column: left + x }) else continue
 
       // A track takes its color from the sand, even where it hides the ghost.
-      sand = sand_at(current.course, left + x, (lane + 1) / 2)
-      picture.ink(x, lane + 1, palette.track(sand, mark.quality, mark.depth))
+      ground = current.course.ground(left + x)
+      color = scheme.track(mark, ground, is_textured(ground, left + x, (lane + 1) / 2))
+      picture.ink(x, lane + 1, color)
     }
   }
 
-  draw_snake(edit picture, current.snake, left)
+  draw_snake(edit picture, current.snake, left, scheme)
   picture.draw(edit frame, top)
 }
 
 // Ripples and dappled shade give the eye something to follow as the ground goes by.
-fn sand_at(ground: Course, column: Int, row: Int) -> Rgb {
-  place = ground.ground(column)
-  color = palette.ground(place)
-  if place.surface is :shade {
-    is_dappled = (column * column * 7 + column * row * 13 + row * row * 29 + row).floor_mod(31) < 4
-    return if is_dappled { color.toward(palette.black, 14) } else { color }
+fn is_textured(ground: Ground, column: Int, row: Int) -> Bool {
+  if ground.surface is :shade {
+    return (column * column * 7 + column * row * 13 + row * row * 29 + row).floor_mod(31) < 4
   }
 
   wave = [0, 1, 2, 2, 1, 0, -1, -1][(row + column.floor_div(23)).floor_mod(8)]
-  if (column + wave).floor_mod(9) == 0 { color.toward(palette.white, 10) } else { color }
+  (column + wave).floor_mod(9) == 0
 }
 
-fn draw_snake(edit picture: Picture, body: Snake, left: Int) {
+fn draw_snake(edit picture: Picture, body: Snake, left: Int, scheme: Scheme) {
   // A lifted segment casts a shadow. Those go first, so that none falls on the snake.
   for lane, segment in body.segments {
     if segment.is_planted { continue }
     x = column_at(segment.position) - left
-    for offset in 0..thickness(lane) { picture.recolor(x + offset - 2, lane + 2, palette.shadowed) }
+    for offset in 0..thickness(lane) {
+      picture.recolor(x + offset - 2, lane + 2, color => scheme.shadowed(color))
+    }
   }
 
   for lane, segment in body.segments {
@@ -61,7 +62,7 @@ fn draw_snake(edit picture: Picture, body: Snake, left: Int) {
     color = if lane < 2 and body.head.timing() is :on_beat {
       palette.good
     } else {
-      skin(segment, lane)
+      scheme.skin(segment, lane)
     }
 
     draw_segment(edit picture, segment, lane, left, color)
@@ -71,8 +72,7 @@ fn draw_snake(edit picture: Picture, body: Snake, left: Int) {
 }
 
 // It has the snake's shape in one flat color, and casts no shadow.
-fn draw_ghost(edit picture: Picture, body: Snake, left: Int) {
-  color = palette.ghost()
+fn draw_ghost(edit picture: Picture, body: Snake, left: Int, color: Rgb) {
   for lane, segment in body.segments { draw_segment(edit picture, segment, lane, left, color) }
   draw_horns(edit picture, body, left, color)
 }
@@ -93,14 +93,4 @@ table thickness(lane: Int) -> Int {
   2      => 2
   3..=19 => 3
   else   => 2
-}
-
-// Planted segments are dark and lifted ones are pale, and both redden with heat.
-fn skin(segment: Segment, lane: Int) -> Rgb {
-  heat = segment.heat * 100 / max_heat
-  if segment.is_planted { return rgb(34, 32, 40).toward(rgb(170, 0, 0), heat) }
-
-  // Its bands line up with the rows of cells.
-  pale = if (lane + 1) / 2 % 2 == 0 { palette.white } else { palette.band() }
-  palette.flushed(pale, heat)
 }

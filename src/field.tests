@@ -1,8 +1,9 @@
 import colors { ColorSupport }
 import extra/tui { Color }
-import ./course { Ground, Stretch, Surface, sand }
+import ./course { Course, Stretch, sand }
 import ./crossings { Crossing }
-import ./frames { Cell, Hue, cells, difference, hue, is_greenish, leans_green, seen }
+import ./frames { Cell, Hue, cells, hue, leans_green, least_difference, seen }
+import ./grounds { every_ground, raced_grounds }
 import ./head { Contact }
 import ./players { Player, k_on_6 }
 import ./skyline
@@ -87,74 +88,6 @@ test "tracks are brown on the beat, purple off it, and red where the snake slid"
   }
 }
 
-test "planted segments are darker than lifted ones, and both redden with heat" {
-  lane = each(0..24)
-  planted = skin(Segment { position: 0 }, lane)
-  lifted = skin(Segment { position: 0, is_planted: false }, lane)
-  expect planted.red < lifted.red and planted.green < lifted.green and planted.blue < lifted.blue
-  scorched = Segment { position: 0, is_planted: each(true, false), heat: max_heat }
-  expect hue(skin(scorched, lane).color()) == :red
-}
-
-const supports: [ColorSupport; 3] = [:ansi16, :ansi256, :true_color]
-
-// Returns every color that a terminal shows for a planted or a lifted segment, at any heat.
-fn skins(is_planted: Bool, support: ColorSupport) -> List<colors.Color> {
-  var found = List<colors.Color>()
-  with palette.Colors = palette.TerminalColors { support } {
-    for heat in 0..=max_heat by 10 {
-      for lane in 0..4 {
-        found.push_unique(
-          seen(skin(Segment { position: 0, is_planted, heat }, lane).color(), support)
-        )
-      }
-    }
-  }
-
-  found
-}
-
-test "on any terminal and at any heat, the body has no tinge of green" {
-  expect skins(each(true, false), each(supports)).filter(is_greenish) == []
-}
-
-// Returns every color that a terminal shows for bare ground, on any course.
-fn grounds(support: ColorSupport) -> List<colors.Color> {
-  var painted = List<Rgb>()
-  with palette.Colors = palette.TerminalColors { support } {
-    for ground in Crossing.all.map(crossing => crossing.course()) {
-      for column in -30..ground.length() {
-        painted.push_unique(palette.fitted(sand_at(ground, column, 0)))
-      }
-    }
-  }
-
-  painted.map(color => seen(color.color(), support))
-}
-
-fn least_difference(these: [colors.Color], those: [colors.Color]) -> F64 {
-  differences = these.flat_map(a => those.map(b => difference(a, b)))
-  differences.min_by(amount => amount) else panic("there's nothing to compare")
-}
-
-test "on any terminal and at any heat, a lifted segment stands out from every slope" {
-  support = each(supports)
-  expect least_difference(skins(is_planted: false, support), grounds(support)) > 8.0
-}
-
-test "on any terminal, the ghost is pale, isn't green, and is unlike the snake, ground and tracks" {
-  support = each(supports)
-  var others = skins(is_planted: true, support) + skins(is_planted: false, support)
-  others.append(grounds(support))
-  with palette.Colors = palette.TerminalColors { support } {
-    others.push(seen(palette.good.color(), support))
-    for quality in Quality.all { others.push(seen(palette.dot(quality).color(), support)) }
-    ghost = seen(palette.ghost().color(), support)
-    expect ghost.to_oklab().0 > 0.8 and not is_greenish(ghost)
-    expect least_difference([ghost], others) > 10.0
-  }
-}
-
 fn pixel(screen: [List<Cell>], x: Int, y: Int) -> Color {
   cell = screen[y / 2][x]
   is_ink = cell.glyph == '█' or cell.glyph == if y % 2 == 0 { '▀' } else { '▄' }
@@ -174,7 +107,7 @@ test "the ghost is drawn where it lies and nowhere else, beneath the snake and i
   (alone, haunted) = (cells(frame_of(current)), cells(frame))
 
   // The player's shadow may fall on it.
-  pale = [palette.ghost().color(), palette.ghost().toward(palette.black, 30).color()]
+  pale = [Colors.scheme().ghost.color(), Colors.scheme().ghost.toward(palette.black, 30).color()]
   for lane in 0..24 {
     for x in 0..80 {
       spot = Spot { lane, column: left_edge(current.snake, 80) + x }
@@ -188,16 +121,6 @@ test "the ghost is drawn where it lies and nowhere else, beneath the snake and i
   }
 
   expect (haunted == alone) == (ghost == current.snake)
-}
-
-// Every kind of ground, whether or not a course has it yet. Shade is always level.
-fn every_ground() -> List<Ground> {
-  var found: List<Ground> = [Ground { slope: 0, surface: :shade }]
-  for surface in [Surface.sand, Surface.scorching] {
-    for slope in -12..=12 { found.push(Ground { slope, surface }) }
-  }
-
-  found
 }
 
 // Returns moments of races over that ground, with every contact, both on and off the beat.
@@ -251,15 +174,6 @@ test "on any ground, sunny sand and clean tracks are warm, and none is green" {
   }
 }
 
-fn raced_grounds() -> List<Ground> {
-  var found = List<Ground>()
-  for ground in Crossing.all.map(crossing => crossing.course()) {
-    for column in 0..ground.length() { found.push_unique(ground.ground(column)) }
-  }
-
-  found
-}
-
 test "on any course, each kind of track stands out from its ground and from the other kinds" {
   (ground, support) = (each(raced_grounds()), each(ColorSupport.ansi256, ColorSupport.true_color))
   lit = sights(ground, support)
@@ -281,7 +195,7 @@ test "on any ground, the dunes and the results' sand and dots are as warm, and n
     strip.draw(edit frame, 0, 1, shown, span)
     skyline.draw_overview(edit frame, 1, 1, shown.course, span)
     skyline.Horizon { top: 2, rows: 1, left: 0, focus: 0 }.draw(edit frame, shown.course, [])
-    dots = Quality.all.map(quality => seen(palette.dot(quality).color(), support))
+    dots = Quality.all.map(quality => seen(Colors.scheme().dot(quality).color(), support))
 
     screen = cells(frame)
     pale = seen(screen[0][0].background, support)

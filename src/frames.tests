@@ -105,3 +105,8 @@ pub fn difference(a: colors.Color, b: colors.Color) -> F64 {
   (from, to) = (a.to_oklab(), b.to_oklab())
   100.0 * ((from.0 - to.0).powi(2) + (from.1 - to.1).powi(2) + (from.2 - to.2).powi(2)).sqrt()
 }
+
+pub fn least_difference(these: [colors.Color], those: [colors.Color]) -> F64 {
+  differences = these.flat_map(a => those.map(b => difference(a, b)))
+  differences.min_by(amount => amount) else panic("there's nothing to compare")
+}

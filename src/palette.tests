@@ -5,7 +5,8 @@ import ./app { App }
 import ./course { Surface }
 import ./crossings { Crossing }
 import ./field
-import ./frames { Cell, Hue, cells, hue, is_greenish, seen }
+import ./frames { Cell, Hue, cells, hue, is_greenish, least_difference, seen }
+import ./grounds { raced_grounds }
 import ./players { Player, l_on_6 }
 import ./race { Race }
 import ./race_screen
@@ -157,4 +158,60 @@ test "on any terminal and in any sky, a bush is green" {
   // The bush is the highest thing there.
   top = cells(frame).first_where(row => row[0].glyph != ' ') else panic("there's no bush")
   expect is_greenish(seen(top[0].color, support))
+}
+
+test "planted segments are darker than lifted ones, and both redden with heat" {
+  (scheme, lane) = (Scheme.all_colors, each(0..24))
+  planted = scheme.skin(Segment { position: 0 }, lane)
+  lifted = scheme.skin(Segment { position: 0, is_planted: false }, lane)
+  expect planted.red < lifted.red and planted.green < lifted.green and planted.blue < lifted.blue
+  scorched = Segment { position: 0, is_planted: each(true, false), heat: max_heat }
+  expect hue(scheme.skin(scorched, lane).color()) == :red
+}
+
+// Returns every color that a terminal shows for a planted or a lifted segment, at any heat.
+fn skins(is_planted: Bool, support: ColorSupport) -> List<colors.Color> {
+  var found = List<colors.Color>()
+  for heat in 0..=max_heat by 10 {
+    for lane in 0..4 {
+      skin = scheme_for(support).skin(Segment { position: 0, is_planted, heat }, lane)
+      found.push_unique(seen(skin.color(), support))
+    }
+  }
+
+  found
+}
+
+test "on any terminal and at any heat, the body has no tinge of green" {
+  expect skins(each(true, false), each(supports)).filter(is_greenish) == []
+}
+
+// Returns every color that a terminal shows for bare ground, on any course.
+fn bare_grounds(support: ColorSupport) -> List<colors.Color> {
+  raced_grounds().flat_map(ground => [false, true].map(is_textured => {
+    seen(scheme_for(support).bare(ground, is_textured).color(), support)
+  }))
+}
+
+test "on any terminal and at any heat, a lifted segment stands out from every slope" {
+  support = each(supports)
+  expect least_difference(skins(is_planted: false, support), bare_grounds(support)) > 8.0
+}
+
+test "on any terminal, the ghost is pale, isn't green, and is unlike the snake, ground and tracks" {
+  support = each(supports)
+  scheme = scheme_for(support)
+  var others = skins(is_planted: true, support) + skins(is_planted: false, support)
+  others.append(bare_grounds(support))
+  others.push(seen(good.color(), support))
+  for quality in Quality.all { others.push(seen(scheme.dot(quality).color(), support)) }
+  ghost = seen(scheme.ghost.color(), support)
+  expect ghost.to_oklab().0 > 0.8 and not is_greenish(ghost)
+  expect least_difference([ghost], others) > 10.0
+}
+
+test "no level is nearer to a part of a color than the one that it's rounded to" {
+  part = each(0..=255)
+  distances = levels.map(level => (part - level).abs())
+  expect distances[nearest_level(u8(part))] == distances.min()
 }

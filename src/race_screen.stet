@@ -4,7 +4,7 @@ import ./app { App }
 import ./field
 import ./gauges
 import ./lettering { bold, colored, faint, plain, seconds }
-import ./palette
+import ./palette { Colors }
 import ./scene
 import ./skyline { Marker }
 
@@ -49,7 +49,7 @@ fn draw_heading(edit frame: Frame, game: App) {
   var times: List<Run> = [bold(seconds(game.pace.time(game.race.ticks)))]
   if game.ghost is some(ghost) {
     best_time = seconds(game.pace.time(ghost.best.ticks))
-    times.extend([faint("   ghost ○ "), colored(best_time, palette.ghost())])
+    times.extend([faint("   ghost ○ "), colored(best_time, Colors.scheme().ghost)])
   }
 
   times.extend([faint("   rival ▽ "), plain(seconds(game.pace.time(game.rival.race.ticks)))])

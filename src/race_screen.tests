@@ -119,7 +119,7 @@ test "the ghost has a time in the heading, a marker on the map and the horizon, 
   draw(edit frame, game)
   field.draw(edit sand, 0, game.race, game.ghost?.snake)
   expect cells(frame)[7..20] == cells(sand)
-  expect cells(sand).any(row => row.any(cell => cell.color == palette.ghost().color()))
+  expect cells(sand).any(row => row.any(cell => cell.color == Colors.scheme().ghost.color()))
 }
 
 fn column_of(glyph: Char, lines: [Text]) -> Int {

@@ -3,7 +3,7 @@ import extra/tui { Frame, Run }
 import ./app { App }
 import ./lettering { bold, colored, faint, plain, seconds }
 import ./pace { Pace }
-import ./palette
+import ./palette { Colors }
 import ./race { Race, Tally }
 import ./skyline
 import ./strip
@@ -116,7 +116,7 @@ fn caption(name: Str, shown: Race, pace: Pace) -> List<Run> {
 
 fn legend() -> List<Run> {
   [
-    colored("⠱⡀ on the beat   ", palette.clean_text()),
+    colored("⠱⡀ on the beat   ", Colors.scheme().clean_text),
     colored("⠱⡀ off the beat   ", palette.off_beat),
     colored("⣷⡄ skid", palette.bad),
   ]

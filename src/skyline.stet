@@ -2,7 +2,7 @@
 import extra/tui { Frame, Style }
 import ./course { Course }
 import ./paint { Rgb, rgb, rising_block }
-import ./palette
+import ./palette { Colors }
 
 // How much height makes an eighth of a row on the horizon.
 const height_per_eighth = 12
@@ -31,16 +31,13 @@ pub data Horizon { top: Int, rows: Size, left: Int, focus: Int }
 const bush_outline: [Str; 7] = ["▆", "█", "▇", "▅", "▇", "█", "▄"]
 
 pub fn Horizon.draw(self, edit frame: Frame, ground: Course, markers: [Marker]) {
-  leaves = palette.leaves()
+  scheme = Colors.scheme()
+  leaves = scheme.leaves
   for x in 0..frame.columns {
     column = @left + x
     place = ground.ground(column)
     is_low_bush = place.surface is :shade and @rows < tall_sky_rows
-    dune = if is_low_bush {
-      leaves
-    } else {
-      palette.fitted(palette.ground(place).toward(rgb(80, 30, 10), 18))
-    }
+    dune = if is_low_bush { leaves } else { scheme.dune(place) }
 
     level = @level(ground.height(column) - ground.height(@focus))
     first_clear_row = level.ceil_div(8)
@@ -87,13 +84,14 @@ fn Horizon.sky(self, columns_from_sun: Int, up: Int) -> Rgb {
 
 // Draws the span across the whole width, with its highest crest at the top of the rows.
 pub fn draw_overview(edit frame: Frame, top: Int, rows: Size, ground: Course, span: Span) {
+  scheme = Colors.scheme()
   columns = List.filled_by(frame.columns, x => span.column(x, frame.columns))
   heights = columns.map(column => ground.height(column))
   lowest = heights.min() else return
   highest = heights.max() else return
   for x, column in columns {
     level = 1 + (heights[x] - lowest) * (rows * 8 - 1) / max(highest - lowest, 1)
-    style = palette.fitted(palette.ground(ground.ground(column))).on(palette.panel)
+    style = scheme.bare(ground.ground(column)).on(palette.panel)
     for up in 0..rows {
       frame.put(x, top + rows - 1 - up, rising_block(level - up * 8), style)
     }

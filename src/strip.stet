@@ -1,6 +1,6 @@
 // A whole trail, shrunk to the width of the screen and drawn in Braille dots.
 import extra/tui { Frame }
-import ./palette
+import ./palette { Colors }
 import ./race { Race }
 import ./skyline { Span }
 import ./snake { segment_count }
@@ -55,10 +55,11 @@ pub fn draw(edit frame: Frame, top: Int, rows: Size, shown: Race, span: Span) {
     cell.quality = worse(cell.quality, mark.quality)
   }
 
+  scheme = Colors.scheme()
   for at, cell in cells {
     glyph = Char.of(blank_braille + cell.dots) else panic("every Braille pattern is a character")
-    ground = palette.pale_ground(shown.course.ground(span.column(at % width, width)))
-    style = palette.dot(cell.quality).on(ground)
+    ground = shown.course.ground(span.column(at % width, width))
+    style = scheme.dot(cell.quality).on(scheme.pale(ground))
     frame.put(at % width, top + at / width, "{glyph}", style)
   }
 }
