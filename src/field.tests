@@ -1,8 +1,10 @@
-import colors { ColorSupport }
 import extra/tui { Color }
 import ./course { Course, Stretch, sand }
 import ./crossings { Crossing }
-import ./frames { Cell, Hue, cells, hue, leans_green, least_difference, seen }
+import ./frames {
+  Cell, Hue, cells, has_bright_green, hue, is_green_olive_or_teal, is_warm, least_difference, pixel,
+  rich_supports, seen,
+}
 import ./grounds { every_ground, raced_grounds }
 import ./head { Contact }
 import ./players { Player, k_on_6 }
@@ -10,6 +12,9 @@ import ./skyline
 import ./strip
 import ./trail { Quality }
 import ./rival
+
+// A test chooses another terminal by setting `Colors.support`.
+with Colors = palette.TerminalColors { support: :true_color }
 
 const level_sand = Course.new([sand(500)])
 
@@ -39,8 +44,6 @@ test "the snake is drawn with its tracks behind it, and clean sand ahead" {
   ]
 }
 
-fn is_green(cell: Cell) -> Bool { hue(cell.color) == :green or hue(cell.background) == :green }
-
 test "the head is green exactly when a tap would be on the beat, and nothing else ever is" {
   contact = each(Contact.all)
   var current = Player.one_key(contact, 6).race_for(level_sand, 5 * (contact.ticks + 6) + 1)
@@ -52,9 +55,9 @@ test "the head is green exactly when a tap would be on the beat, and nothing els
 
     screen = cells(frame_of(current))
     head_x = current.head_column() - left_edge(current.snake, 80)
-    expect is_green(screen[0][head_x]) == is_on_beat
+    expect has_bright_green(screen[0][head_x]) == is_on_beat
     green_rows = if is_on_beat { 2 } else { 0 }
-    expect not screen[green_rows..].any(row => row.any(is_green))
+    expect not screen[green_rows..].any(row => row.any(has_bright_green))
     if is_on_beat { green_ticks += 1 }
     current.tick(none)
   }
@@ -86,12 +89,6 @@ test "tracks are brown on the beat, purple off it, and red where the snake slid"
     expect cell.glyph != ' '
     expect hue(if is_background { cell.background } else { cell.color }) == expected
   }
-}
-
-fn pixel(screen: [List<Cell>], x: Int, y: Int) -> Color {
-  cell = screen[y / 2][x]
-  is_ink = cell.glyph == '█' or cell.glyph == if y % 2 == 0 { '▀' } else { '▄' }
-  if is_ink { cell.color } else { cell.background }
 }
 
 fn covers(body: Snake, spot: Spot) -> Bool {
@@ -134,11 +131,11 @@ fn moments_over(ground: Ground) -> List<Race> {
 // What a pixel of one kind of ground shows. No quality means bare ground.
 data Sight { color: Color, quality: Quality?, is_shadowed: Bool }
 
-fn sights(ground: Ground, support: ColorSupport) -> List<Sight> {
+fn sights(ground: Ground) -> List<Sight> {
   var found = List<Sight>()
   for current in moments_over(ground) {
     left = left_edge(current.snake, 80)
-    screen = with palette.Colors = palette.TerminalColors { support } { cells(frame_of(current)) }
+    screen = cells(frame_of(current))
     for lane in 1..24 {
       for x in 0..80 {
         spot = Spot { lane, column: left + x }
@@ -158,16 +155,15 @@ fn sights(ground: Ground, support: ColorSupport) -> List<Sight> {
   found
 }
 
-fn is_warm(color: colors.Color) -> Bool { color.red() > color.green() }
-
 test "on any ground, sunny sand and clean tracks are warm, and none is green" {
-  (ground, support) = (each(every_ground()), each(ColorSupport.ansi256, ColorSupport.true_color))
-  found = sights(ground, support)
+  (ground, support) = (each(every_ground()), each(rich_supports))
+  Colors.support = support
+  found = sights(ground)
   expect found.any(sight => sight.quality is none) and found.any(sight => sight.quality == :clean)
   expect found.any(sight => sight.is_shadowed)
   for sight in found {
     shown = seen(sight.color, support)
-    expect not leans_green(shown)
+    expect not is_green_olive_or_teal(shown)
     if sight.quality == :clean or (sight.quality is none and ground.surface is not :shade) {
       expect is_warm(shown)
     }
@@ -175,8 +171,9 @@ test "on any ground, sunny sand and clean tracks are warm, and none is green" {
 }
 
 test "on any course, each kind of track stands out from its ground and from the other kinds" {
-  (ground, support) = (each(raced_grounds()), each(ColorSupport.ansi256, ColorSupport.true_color))
-  lit = sights(ground, support)
+  (ground, support) = (each(raced_grounds()), each(rich_supports))
+  Colors.support = support
+  lit = sights(ground)
     .filter(sight => not sight.is_shadowed)
     .map(sight => { (sight.quality, seen(sight.color, support)) })
 
@@ -187,37 +184,35 @@ test "on any course, each kind of track stands out from its ground and from the 
 }
 
 test "on any ground, the dunes and the results' sand and dots are as warm, and none is green" {
-  (ground, support) = (each(every_ground()), each(ColorSupport.ansi256, ColorSupport.true_color))
+  (ground, support) = (each(every_ground()), each(rich_supports))
   shown = Race.new(Course.new([Stretch { columns: 9, ground }]))
   span = skyline.Span { first: 0, end: 9 }
   var frame = Frame.new((9, 3))
-  with palette.Colors = palette.TerminalColors { support } {
-    strip.draw(edit frame, 0, 1, shown, span)
-    skyline.draw_overview(edit frame, 1, 1, shown.course, span)
-    skyline.Horizon { top: 2, rows: 1, left: 0, focus: 0 }.draw(edit frame, shown.course, [])
-    dots = Quality.all.map(quality => seen(Colors.scheme().dot(quality).color(), support))
+  Colors.support = support
+  strip.draw(edit frame, 0, 1, shown, span)
+  skyline.draw_overview(edit frame, 1, 1, shown.course, span)
+  skyline.Horizon { top: 2, rows: 1, left: 0, focus: 0 }.draw(edit frame, shown.course, [])
+  dots = Quality.all.map(quality => seen(Colors.scheme().dot(quality).color(), support))
 
-    screen = cells(frame)
-    pale = seen(screen[0][0].background, support)
-    sands = [pale, seen(screen[1][0].color, support), seen(screen[2][0].color, support)]
-    expect ground.surface is :shade or sands.all(is_warm)
-    expect is_warm(dots[0]) and not (dots + sands[..2]).any(leans_green)
-    for at, dot in dots {
-      expect least_difference([dot], dots[at + 1..] + [pale]) > 10.0
-    }
+  screen = cells(frame)
+  pale = seen(screen[0][0].background, support)
+  sands = [pale, seen(screen[1][0].color, support), seen(screen[2][0].color, support)]
+  expect ground.surface is :shade or sands.all(is_warm)
+  expect is_warm(dots[0]) and not (dots + sands[..2]).any(is_green_olive_or_teal)
+  for at, dot in dots {
+    expect least_difference([dot], dots[at + 1..] + [pale]) > 10.0
   }
 }
 
 test "in 256 colors, only the head on the beat is green, even with a ghost or a hot snake" {
+  Colors.support = :ansi256
   var current = Race.new(each(Crossing.all).course()), earlier = current.snake
   var painted = List<Color>()
   while current.outcome() is none {
     current.tick(rival.tap(current))
     if current.ticks % 7 != 0 { continue }
     var frame = Frame.new((80, rows))
-    with palette.Colors = palette.TerminalColors { support: :ansi256 } {
-      draw(edit frame, 0, current, earlier)
-    }
+    draw(edit frame, 0, current, earlier)
 
     for run in frame.runs().join([]) {
       painted.push_unique(run.style.color)
@@ -227,5 +222,6 @@ test "in 256 colors, only the head on the beat is green, even with a ghost or a 
     earlier = current.snake
   }
 
-  expect painted.filter(color => leans_green(seen(color, :ansi256))) == [palette.good.color()]
+  expect painted.filter(color => is_green_olive_or_teal(seen(color, :ansi256)))
+    == [palette.good.color()]
 }

@@ -2,6 +2,11 @@
 import colors { ColorSupport }
 import extra/tui { Color, Frame, Run, Style }
 
+pub const supports: [ColorSupport; 3] = [:ansi16, :ansi256, :true_color]
+
+// Those that have a brown.
+pub const rich_supports: [ColorSupport; 2] = [:ansi256, :true_color]
+
 pub data Cell { glyph: Char, color: Color, background: Color }
 
 // Returns the frame's cells, by row and then by column.
@@ -9,6 +14,18 @@ pub fn cells(frame: Frame) -> List<List<Cell>> {
   frame.runs().map(runs => runs.flat_map(run => run.text.char_list().map(glyph => {
     Cell { glyph, color: run.style.color, background: run.style.background }
   })))
+}
+
+// Returns the color of a pixel, where there are two to a cell.
+pub fn pixel(screen: [List<Cell>], x: Int, y: Int) -> Color {
+  cell = screen[y / 2][x]
+  is_ink = cell.glyph == '█' or cell.glyph == if y % 2 == 0 { '▀' } else { '▄' }
+  if is_ink { cell.color } else { cell.background }
+}
+
+// Returns the color that's sent to a terminal that has only these.
+pub fn rounded(color: Color, support: ColorSupport) -> Color {
+  Cell { glyph: ' ', color, background: color }.rounded(support).color
 }
 
 // Returns the cell as it's shown by a terminal that has only these colors.
@@ -21,23 +38,28 @@ pub fn Cell.rounded(self, support: ColorSupport) -> Cell {
 }
 
 // The colors that the player is told to look for.
-pub type Hue = brown | purple | red | green
+pub type Hue = brown | purple | red | bright_green
 
 // Returns what a person would call a color. It doesn't use the palette, so as to check that too.
 pub fn hue(color: Color) -> Hue? {
   match color {
     :red | :numbered(9) => return :red
-    :green | :numbered(10) => return :green
+    :green | :numbered(10) => return :bright_green
     :magenta | :numbered(13) => return :purple
     else => {}
   }
 
   :rgb(r, g, b) = color else return none
   (red, green, blue) = (Int(r), Int(g), Int(b))
-  if green > red + 100 and green > blue + 50 { return :green }
+  if green > red + 100 and green > blue + 50 { return :bright_green }
   if red > green and blue > green + 15 { return :purple }
   if red > green + 80 and green < blue + 40 { return :red }
   if red > green > blue { :brown } else { none }
+}
+
+// Whether either of its colors could be taken for the head on the beat.
+pub fn has_bright_green(cell: Cell) -> Bool {
+  hue(cell.color) == :bright_green or hue(cell.background) == :bright_green
 }
 
 // The 16 colors, as xterm shows them.
@@ -62,7 +84,7 @@ const ansi_colors: [(Int, Int, Int); 16] = [
 
 // Returns the red, green and blue that a terminal with only these colors shows for `color`.
 pub fn seen(color: Color, support: ColorSupport) -> colors.Color {
-  (red, green, blue) = match Cell { glyph: ' ', color, background: color }.rounded(support).color {
+  (red, green, blue) = match rounded(color, support) {
     :rgb(r, g, b) => (Int(r), Int(g), Int(b))
     :numbered(number) => numbered_color(number)
     :black => ansi_colors[0]
@@ -90,15 +112,17 @@ fn numbered_color(number: Int) -> (Int, Int, Int) {
   (levels[(number - 16) / 36], levels[(number - 16) / 6 % 6], levels[(number - 16) % 6])
 }
 
-// This is stricter than `hue`, and finds even a dull or a dark green.
-pub fn is_greenish(color: colors.Color) -> Bool {
+// Whether green is its strongest part, however dull or dark it is.
+pub fn is_any_green(color: colors.Color) -> Bool {
   color.green() > color.red() and color.green() > color.blue()
 }
 
-// This is stricter still, and also finds olive and teal, in which green ties for the most.
-pub fn leans_green(color: colors.Color) -> Bool {
+// In olive and teal, green ties for the strongest part.
+pub fn is_green_olive_or_teal(color: colors.Color) -> Bool {
   color.green() >= max(color.red(), color.blue()) and color.green() > min(color.red(), color.blue())
 }
+
+pub fn is_warm(color: colors.Color) -> Bool { color.red() > color.green() }
 
 // Returns how different two colors look, where black and white are 100 apart.
 pub fn difference(a: colors.Color, b: colors.Color) -> F64 {

@@ -5,7 +5,10 @@ import ./app { App }
 import ./course { Surface }
 import ./crossings { Crossing }
 import ./field
-import ./frames { Cell, Hue, cells, hue, is_greenish, least_difference, seen }
+import ./frames {
+  Cell, Hue, cells, has_bright_green, hue, is_any_green, least_difference, pixel, rounded, seen,
+  supports,
+}
 import ./grounds { raced_grounds }
 import ./players { Player, l_on_6 }
 import ./race { Race }
@@ -15,7 +18,7 @@ import ./skyline
 import ./strip
 import ./trail { Spot, worse }
 
-const supports: [ColorSupport; 3] = [:ansi16, :ansi256, :true_color]
+with Colors = TerminalColors { support: :true_color }
 
 // Returns a race after every eighth tick, for a player who keeps the beat with the hinted contacts,
 // one who misses it, and one who slips.
@@ -25,9 +28,9 @@ fn moments_on(crossing: Crossing) -> List<Race> {
   })
 }
 
-fn field_of(shown: Race, support: ColorSupport) -> List<List<Cell>> {
+fn field_of(shown: Race) -> List<List<Cell>> {
   var frame = Frame.new((80, field.rows))
-  with Colors = TerminalColors { support } { field.draw(edit frame, 0, shown) }
+  field.draw(edit frame, 0, shown)
   cells(frame)
 }
 
@@ -42,18 +45,16 @@ fn hue_in_16(quality: Quality) -> Hue? {
 
 test "on any terminal and any ground, a color means bare ground or one kind of track, never two" {
   support = each(supports)
+  Colors.support = support
   var meanings = List<(Ground, Color, Quality?)>()
   for shown in moments_on(each(Crossing.all)) {
     left = field.left_edge(shown.snake, 80)
-    screen = field_of(shown, support)
+    screen = field_of(shown)
 
     // The snake and its shadow are further right than these columns.
     for x in 0..10 {
       for lane in 0..24 {
-        y = lane + 1
-        cell = screen[y / 2][x].rounded(support)
-        is_ink = cell.glyph == '█' or cell.glyph == if y % 2 == 0 { '▀' } else { '▄' }
-        color = if is_ink { cell.color } else { cell.background }
+        color = rounded(pixel(screen, x, lane + 1), support)
         quality = shown.trail.marks.get(Spot { lane, column: left + x })?.quality
         meanings.push_unique((shown.course.ground(left + x), color, quality))
       }
@@ -69,11 +70,12 @@ test "on any terminal and any ground, a color means bare ground or one kind of t
 
 test "on any terminal, the dots in the results stand out from the ground, and from other kinds" {
   support = each(supports)
+  Colors.support = support
   var meanings = List<(Color, Quality)>()
   for shown in moments_on(each(Crossing.all)).filter(moment => moment.ticks % 120 == 0) {
     span = strip.span_of([shown])
     var frame = Frame.new((80, 4)), worst = Map<(Int, Int), Quality>()
-    with Colors = TerminalColors { support } { strip.draw(edit frame, 0, 4, shown, span) }
+    strip.draw(edit frame, 0, 4, shown, span)
     for spot, track in shown.trail.marks {
       edit quality = worst.get_or_insert((span.x(spot.column, 80), spot.lane / 6), :clean)
       quality = worse(quality, track.quality)
@@ -93,10 +95,11 @@ test "on any terminal, the dots in the results stand out from the ground, and fr
 
 test "on any terminal, shade, sand and rusty sand have no color in common on level ground" {
   support = each(supports)
+  Colors.support = support
   var meanings = List<(Color, Surface)>()
   for shown in moments_on(:pan) {
     left = field.left_edge(shown.snake, 80)
-    for x, cell in field_of(shown, support)[0][60..] {
+    for x, cell in field_of(shown)[0][60..] {
       place = shown.course.ground(left + 60 + x)
       if place.slope == 0 {
         meanings.push_unique((cell.rounded(support).background, place.surface))
@@ -109,11 +112,9 @@ test "on any terminal, shade, sand and rusty sand have no color in common on lev
 }
 
 test "with 16 colors too, there's green on the snake exactly when a tap would be on the beat" {
+  Colors.support = :ansi16
   for shown in moments_on(:pan) {
-    has_green = field_of(shown, :ansi16).any(row => row.any(cell => {
-      seen = cell.rounded(:ansi16)
-      hue(seen.color) == :green or hue(seen.background) == :green
-    }))
+    has_green = field_of(shown).any(row => row.any(cell => has_bright_green(cell.rounded(:ansi16))))
 
     expect has_green == (shown.snake.head.timing() is :on_beat)
   }
@@ -122,20 +123,19 @@ test "with 16 colors too, there's green on the snake exactly when a tap would be
 test "in 256 colors, nothing on the way up The Wall is olive, pale green or gray-green" {
   var game = App.new(:wall), screens = List<Frame>()
   game.start(:wall)
-  with Colors = TerminalColors { support: :ansi256 } {
-    while game.stage is not :results {
-      var frame = Frame.new((80, 24))
-      l_on_6.step(edit game)
-      if game.stage is :results {
-        results_screen.draw(edit frame, game)
-      } else if game.race.ticks % 10 == 1 {
-        race_screen.draw(edit frame, game)
-      } else {
-        continue
-      }
-
-      screens.push(frame)
+  Colors.support = :ansi256
+  while game.stage is not :results {
+    var frame = Frame.new((80, 24))
+    l_on_6.step(edit game)
+    if game.stage is :results {
+      results_screen.draw(edit frame, game)
+    } else if game.race.ticks % 10 == 1 {
+      race_screen.draw(edit frame, game)
+    } else {
+      continue
     }
+
+    screens.push(frame)
   }
 
   var painted = List<Color>()
@@ -144,8 +144,7 @@ test "in 256 colors, nothing on the way up The Wall is olive, pale green or gray
     if cell.glyph is not ' ' | '\u{2800}' { painted.push_unique(cell.color) }
   }
 
-  shown =
-    painted.map(color => Cell { glyph: ' ', color, background: color }.rounded(:ansi256).color)
+  shown = painted.map(color => rounded(color, :ansi256))
   expect shown.filter(color => color is :numbered(58 | 66 | 186 | 187)) == []
 }
 
@@ -153,11 +152,12 @@ test "on any terminal and in any sky, a bush is green" {
   (support, rows) = (each(supports), each(1..=6))
   var frame = Frame.new((1, rows))
   horizon = skyline.Horizon { top: 0, rows, left: each(-7..0), focus: -9 }
-  with Colors = TerminalColors { support } { horizon.draw(edit frame, Crossing.wall.course(), []) }
+  Colors.support = support
+  horizon.draw(edit frame, Crossing.wall.course(), [])
 
   // The bush is the highest thing there.
   top = cells(frame).first_where(row => row[0].glyph != ' ') else panic("there's no bush")
-  expect is_greenish(seen(top[0].color, support))
+  expect is_any_green(seen(top[0].color, support))
 }
 
 test "planted segments are darker than lifted ones, and both redden with heat" {
@@ -183,7 +183,7 @@ fn skins(is_planted: Bool, support: ColorSupport) -> List<colors.Color> {
 }
 
 test "on any terminal and at any heat, the body has no tinge of green" {
-  expect skins(each(true, false), each(supports)).filter(is_greenish) == []
+  expect skins(each(true, false), each(supports)).filter(is_any_green) == []
 }
 
 // Returns every color that a terminal shows for bare ground, on any course.
@@ -206,7 +206,7 @@ test "on any terminal, the ghost is pale, isn't green, and is unlike the snake, 
   others.push(seen(good.color(), support))
   for quality in Quality.all { others.push(seen(scheme.dot(quality).color(), support)) }
   ghost = seen(scheme.ghost.color(), support)
-  expect ghost.to_oklab().0 > 0.8 and not is_greenish(ghost)
+  expect ghost.to_oklab().0 > 0.8 and not is_any_green(ghost)
   expect least_difference([ghost], others) > 10.0
 }
 

@@ -5,6 +5,8 @@ import ./players { Player, j_on_5, k_on_6 }
 import ./rival
 import ./snake
 
+with Colors = palette.TerminalColors { support: :true_color }
+
 fn frame_of(game: App, size: (Int, Int) = (80, 24)) -> Frame {
   var frame = Frame.new(size)
   draw(edit frame, game)
@@ -117,11 +119,10 @@ test "the legend has the colors of the dots" {
 }
 
 test "with 16 colors too, the legend has the colors of the dots" {
-  with palette.Colors = palette.TerminalColors { support: :ansi16 } {
-    var frame = Frame.new((1, 3))
-    for row, run in legend() { frame.put(0, row, "x", run.style) }
-    expect cells(frame).map(row => hue(row[0].rounded(:ansi16).color)) == [none, :purple, :red]
-  }
+  Colors.support = :ansi16
+  var frame = Frame.new((1, 3))
+  for row, run in legend() { frame.put(0, row, "x", run.style) }
+  expect cells(frame).map(row => hue(row[0].rounded(:ansi16).color)) == [none, :purple, :red]
 }
 
 test "in twelve rows, the legend isn't written over the rival's trail" {

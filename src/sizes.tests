@@ -31,7 +31,7 @@ test "in sixteen rows, a pause doesn't hide the green head" {
   game.wait(7)
   game.press("p")
   expect game.render().text().contains("Paused.")
-  expect cells(game.render())[2].any(cell => hue(cell.color) == :green)
+  expect cells(game.render())[2].any(cell => hue(cell.color) == :bright_green)
 }
 
 // The only letters in a picture are the keys that it hints at.

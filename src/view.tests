@@ -34,7 +34,7 @@ test "a player who taps whenever the head is green never misses the beat" {
     game.wait(1)
 
     // At this size, the head is on the row below the sky.
-    if cells(game.render())[7].any(cell => hue(cell.color) == :green) { game.press("j") }
+    if cells(game.render())[7].any(cell => hue(cell.color) == :bright_green) { game.press("j") }
   }
 
   expect game.state.race.tally == race.Tally { on_beat: 7 }
