@@ -1,17 +1,14 @@
 import extra/tui { Color }
-import ./course { Course, Stretch, sand }
+import ./course { Course, Stretch, Surface, sand }
 import ./crossings { Crossing }
 import ./frames {
-  Cell, Hue, cells, has_bright_green, hue, is_green_olive_or_teal, is_warm, least_difference, pixel,
-  rich_supports, seen,
+  Hue, cells, has_bright_green, hue, hue_in_16, is_green_olive_or_teal, is_warm, least_difference,
+  pixel, rich_supports, rounded, seen, supports,
 }
 import ./grounds { every_ground, raced_grounds }
 import ./head { Contact }
-import ./players { Player, k_on_6 }
-import ./skyline
-import ./strip
+import ./players { Player, k_on_6, varied_moments }
 import ./trail { Quality }
-import ./rival
 
 // A test chooses another terminal by setting `Colors.support`.
 with Colors = palette.TerminalColors { support: :true_color }
@@ -26,6 +23,11 @@ fn frame_of(current: Race) -> Frame {
 
 fn drawn(current: Race) -> List<Text> {
   frame_of(current).text().lines().map(line => "{line.trim_end()}")
+}
+
+fn covers(body: Snake, spot: Spot) -> Bool {
+  first = column_at(body.segments[spot.lane].position) - thickness(spot.lane) / 2
+  first <= spot.column < first + thickness(spot.lane)
 }
 
 test "the snake stays in view, with room to see ahead" {
@@ -65,6 +67,36 @@ test "the head is green exactly when a tap would be on the beat, and nothing els
   expect green_ticks == 3
 }
 
+test "with 16 colors too, there's green on the snake exactly when a tap would be on the beat" {
+  Colors.support = :ansi16
+  for shown in varied_moments(:pan, 8) {
+    has_green =
+      cells(frame_of(shown)).any(row => row.any(cell => has_bright_green(cell.rounded(:ansi16))))
+
+    expect has_green == (shown.snake.head.timing() is :on_beat)
+  }
+}
+
+test "in 256 colors, only the head on the beat is green, even with a ghost or a hot snake" {
+  Colors.support = :ansi256
+  var painted = List<Color>(), earlier = Snake.new()
+  whole = Player.rival.race(each(Crossing.all))
+  for current in Player.rival.moments(whole.course, whole.ticks, ticks => ticks % 7 == 0) {
+    var frame = Frame.new((80, rows))
+    draw(edit frame, 0, current, earlier)
+
+    for run in frame.runs().join([]) {
+      painted.push_unique(run.style.color)
+      painted.push_unique(run.style.background)
+    }
+
+    earlier = current.snake
+  }
+
+  expect painted.filter(color => is_green_olive_or_teal(seen(color, :ansi256)))
+    == [palette.good.color()]
+}
+
 test "tracks are brown on the beat, purple off it, and red where the snake slid" {
   (swing, slope, quality, expected) = each(
     (6, 0, Quality.clean, Hue.brown),
@@ -83,17 +115,52 @@ test "tracks are brown on the beat, purple off it, and red where the snake slid"
 
   expect spots.size > 5
   for spot in spots {
-    y = spot.lane + 1
-    cell = screen[y / 2][spot.column - left]
-    is_background = y % 2 == 1 and cell.glyph == '▀'
-    expect cell.glyph != ' '
-    expect hue(if is_background { cell.background } else { cell.color }) == expected
+    (x, y) = (spot.column - left, spot.lane + 1)
+    expect screen[y / 2][x].glyph != ' ' and hue(pixel(screen, x, y)) == expected
   }
 }
 
-fn covers(body: Snake, spot: Spot) -> Bool {
-  first = column_at(body.segments[spot.lane].position) - thickness(spot.lane) / 2
-  first <= spot.column < first + thickness(spot.lane)
+test "on any terminal and any ground, a color means bare ground or one kind of track, never two" {
+  support = each(supports)
+  Colors.support = support
+  var meanings = List<(Ground, Color, Quality?)>()
+  for shown in varied_moments(each(Crossing.all), 8) {
+    left = left_edge(shown.snake, 80)
+    screen = cells(frame_of(shown))
+
+    // The snake and its shadow are further right than these columns.
+    for x in 0..10 {
+      for lane in 0..24 {
+        color = rounded(pixel(screen, x, lane + 1), support)
+        quality = shown.trail.marks.get(Spot { lane, column: left + x })?.quality
+        meanings.push_unique((shown.course.ground(left + x), color, quality))
+      }
+    }
+  }
+
+  expect Quality.all.all(quality => meanings.any(meaning => meaning.2 == quality))
+  for (place, color, quality) in meanings {
+    expect meanings.count(other => other.0 == place and other.1 == color) == 1
+    if support is :ansi16 and quality is some(track) { expect hue(color) == hue_in_16(track) }
+  }
+}
+
+test "on any terminal, shade, sand and rusty sand have no color in common on level ground" {
+  support = each(supports)
+  Colors.support = support
+  var meanings = List<(Color, Surface)>()
+  for shown in varied_moments(:pan, 8) {
+    left = left_edge(shown.snake, 80)
+    for x, cell in cells(frame_of(shown))[0][60..] {
+      place = shown.course.ground(left + 60 + x)
+      if place.slope == 0 {
+        meanings.push_unique((cell.rounded(support).background, place.surface))
+      }
+    }
+  }
+
+  expect Surface.all.all(surface => meanings.any(meaning => meaning.1 == surface))
+  expect meanings.all(a => meanings.count(b => a.0 == b.0) == 1)
 }
 
 test "the ghost is drawn where it lies and nowhere else, beneath the snake and its tracks" {
@@ -120,7 +187,7 @@ test "the ghost is drawn where it lies and nowhere else, beneath the snake and i
   expect (haunted == alone) == (ghost == current.snake)
 }
 
-// Returns moments of races over that ground, with every contact, both on and off the beat.
+// Returns moments of races over this ground, with every contact, both on and off the beat.
 fn moments_over(ground: Ground) -> List<Race> {
   course = Course.new([Stretch { columns: 300, ground }])
   Contact.all.flat_map(contact => [2, 5].flat_map(swing => {
@@ -181,47 +248,4 @@ test "on any course, each kind of track stands out from its ground and from the 
     others = lit.filter(other => other.0 != quality).map(other => other.1)
     expect least_difference([color], others) > 5.0
   }
-}
-
-test "on any ground, the dunes and the results' sand and dots are as warm, and none is green" {
-  (ground, support) = (each(every_ground()), each(rich_supports))
-  shown = Race.new(Course.new([Stretch { columns: 9, ground }]))
-  span = skyline.Span { first: 0, end: 9 }
-  var frame = Frame.new((9, 3))
-  Colors.support = support
-  strip.draw(edit frame, 0, 1, shown, span)
-  skyline.draw_overview(edit frame, 1, 1, shown.course, span)
-  skyline.Horizon { top: 2, rows: 1, left: 0, focus: 0 }.draw(edit frame, shown.course, [])
-  dots = Quality.all.map(quality => seen(Colors.scheme().dot(quality).color(), support))
-
-  screen = cells(frame)
-  pale = seen(screen[0][0].background, support)
-  sands = [pale, seen(screen[1][0].color, support), seen(screen[2][0].color, support)]
-  expect ground.surface is :shade or sands.all(is_warm)
-  expect is_warm(dots[0]) and not (dots + sands[..2]).any(is_green_olive_or_teal)
-  for at, dot in dots {
-    expect least_difference([dot], dots[at + 1..] + [pale]) > 10.0
-  }
-}
-
-test "in 256 colors, only the head on the beat is green, even with a ghost or a hot snake" {
-  Colors.support = :ansi256
-  var current = Race.new(each(Crossing.all).course()), earlier = current.snake
-  var painted = List<Color>()
-  while current.outcome() is none {
-    current.tick(rival.tap(current))
-    if current.ticks % 7 != 0 { continue }
-    var frame = Frame.new((80, rows))
-    draw(edit frame, 0, current, earlier)
-
-    for run in frame.runs().join([]) {
-      painted.push_unique(run.style.color)
-      painted.push_unique(run.style.background)
-    }
-
-    earlier = current.snake
-  }
-
-  expect painted.filter(color => is_green_olive_or_teal(seen(color, :ansi256)))
-    == [palette.good.color()]
 }

@@ -1,6 +1,7 @@
 // For tests that look at the colors of what's drawn.
 import colors { ColorSupport }
 import extra/tui { Color, Frame, Run, Style }
+import ./trail { Quality }
 
 pub const supports: [ColorSupport; 3] = [:ansi16, :ansi256, :true_color]
 
@@ -55,6 +56,15 @@ pub fn hue(color: Color) -> Hue? {
   if red > green and blue > green + 15 { return :purple }
   if red > green + 80 and green < blue + 40 { return :red }
   if red > green > blue { :brown } else { none }
+}
+
+// Of 16 colors, none is a brown that would show on sand.
+pub fn hue_in_16(quality: Quality) -> Hue? {
+  match quality {
+    :clean => none
+    :off_beat => :purple
+    :skid => :red
+  }
 }
 
 // Whether either of its colors could be taken for the head on the beat.

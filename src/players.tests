@@ -129,3 +129,12 @@ pub fn Player.play(self, edit game: App) {
   game.start(game.crossing)
   @finish(edit game)
 }
+
+// Returns moments that are this many ticks apart, and between them have every kind of track.
+// They're from a player who keeps the beat with the band's keys, one who misses it, and one who
+// slips.
+pub fn varied_moments(crossing: Crossing, ticks_apart: Size) -> List<Race> {
+  [Player.band_keys(6), :band_keys(8), :one_key(:short, 6)].flat_map(player => {
+    player.moments(crossing.course(), 480, ticks => ticks % ticks_apart == 0)
+  })
+}

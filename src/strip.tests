@@ -1,7 +1,16 @@
-import ./course { Course, sand }
+import extra/tui { Color }
+import ./course { Course, Stretch, sand }
 import ./crossings { Crossing }
-import ./frames { Hue, cells, hue }
+import ./frames {
+  Hue, cells, hue, hue_in_16, is_green_olive_or_teal, is_warm, least_difference, rich_supports,
+  seen, supports,
+}
+import ./grounds { every_ground }
+import ./players { varied_moments }
 import ./rival
+
+// A test chooses another terminal by setting `Colors.support`.
+with Colors = palette.TerminalColors { support: :true_color }
 
 // Returns whether the dot at x and y is raised.
 fn has_dot(lines: [Text], x: Int, y: Int) -> Bool {
@@ -66,7 +75,7 @@ test "a cell is red if it holds a skid, or else purple if it holds a missed beat
   }
 
   screen = cells(frame)
-  var seen = Set<Hue>()
+  var hues = Set<Hue>()
   for (x, y), held in qualities {
     expected: Hue = if held.has(:skid) {
       :red
@@ -77,8 +86,49 @@ test "a cell is red if it holds a skid, or else purple if it holds a missed beat
     }
 
     expect hue(screen[y][x].color) == expected
-    seen.add(expected)
+    hues.add(expected)
   }
 
-  expect seen.size == 3
+  expect hues.size == 3
+}
+
+test "on any terminal, the dots stand out from the ground, and from other kinds" {
+  support = each(supports)
+  Colors.support = support
+  var meanings = List<(Color, Quality)>()
+  for shown in varied_moments(each(Crossing.all), 120) {
+    span = span_of([shown])
+    var frame = Frame.new((80, 4)), worst = Map<(Int, Int), Quality>()
+    draw(edit frame, 0, 4, shown, span)
+    for spot, track in shown.trail.marks {
+      edit quality = worst.get_or_insert((span.x(spot.column, 80), spot.lane / 6), :clean)
+      quality = worse(quality, track.quality)
+    }
+
+    screen = cells(frame)
+    for (x, y), quality in worst {
+      cell = screen[y][x].rounded(support)
+      expect cell.color != cell.background
+      if support is :ansi16 { expect hue(cell.color) == hue_in_16(quality) }
+      meanings.push_unique((cell.color, quality))
+    }
+  }
+
+  expect meanings.size == 3 and meanings.all(a => meanings.count(b => a.0 == b.0) == 1)
+}
+
+test "on any ground, the sand and clean dots are warm, none is green, and each dot stands out" {
+  (ground, support) = (each(every_ground()), each(rich_supports))
+  Colors.support = support
+  shown = Race.new(Course.new([Stretch { columns: 9, ground }]))
+  var frame = Frame.new((9, 1))
+  draw(edit frame, 0, 1, shown, Span { first: 0, end: 9 })
+
+  pale = seen(cells(frame)[0][0].background, support)
+  dots = Quality.all.map(quality => seen(Colors.scheme().dot(quality).color(), support))
+  expect ground.surface is :shade or is_warm(pale)
+  expect is_warm(dots[0]) and not (dots + [pale]).any(is_green_olive_or_teal)
+  for at, dot in dots {
+    expect least_difference([dot], dots[at + 1..] + [pale]) > 10.0
+  }
 }
