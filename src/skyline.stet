@@ -2,13 +2,10 @@
 import extra/tui { Frame, Style }
 import ./course { Course }
 import ./paint { Rgb, rgb, rising_block }
-import ./palette { Colors }
+import ./palette { Colors, Scheme }
 
 // How much height makes an eighth of a row on the horizon.
 const height_per_eighth = 12
-
-// A sky with fewer rows than this has no room for a dune or a bush at its full height.
-const tall_sky_rows = 3
 
 // A snake, to be pointed out at a column of the course.
 pub data Marker { column: Int, glyph: Char }
@@ -28,44 +25,63 @@ pub fn Span.column(self, x: Int, width: Size) -> Int {
 // the ground at `focus` is kept at the same height as the snake climbs.
 pub data Horizon { top: Int, rows: Size, left: Int, focus: Int }
 
-const bush_outline: [Str; 7] = ["▆", "█", "▇", "▅", "▇", "█", "▄"]
+const bush_outline: [Char; 7] = ['▆', '█', '▇', '▅', '▇', '█', '▄']
 
-pub fn Horizon.draw(self, edit frame: Frame, ground: Course, markers: [Marker]) {
+// One column of the horizon. `level` is how many eighths of a row it fills.
+data Dune { level: Int, color: Rgb, topping: Topping }
+
+// What stands on a dune.
+type Topping = nothing | bush(outline: Char) | marker(glyph: Char)
+
+pub fn Horizon.draw(self, edit frame: Frame, course: Course, markers: [Marker]) {
   scheme = Colors.scheme()
-  leaves = scheme.leaves
   for x in 0..frame.columns {
-    column = @left + x
-    place = ground.ground(column)
-    is_low_bush = place.surface is :shade and @rows < tall_sky_rows
-    dune = if is_low_bush { leaves } else { scheme.dune(place) }
-
-    level = @level(ground.height(column) - ground.height(@focus))
-    first_clear_row = level.ceil_div(8)
-    marker = markers.last_where(marker => marker.column == column)
-
-    // A marker stays in view even if its dune doesn't.
-    marker_row = max(min(first_clear_row, @rows - 1), 0)
-    has_bush = place.surface is :shade and not is_low_bush and marker is none
+    dune = @dune_at(course, @left + x, markers, scheme)
     for up in 0..@rows {
-      sky = @sky(x - frame.columns * 5 / 6, up)
-      (glyph, style): (Text, Style) = if up == marker_row and marker is some(found) {
-        ("{found.glyph}", palette.panel.on(sky))
-      } else if up != first_clear_row {
-        // A bush grows straight out of the dune, with no sky beneath it.
-        backdrop = if has_bush and up < first_clear_row { leaves } else { sky }
-        (rising_block(level - up * 8), dune.on(backdrop))
-      } else {
-        (if has_bush { bush_outline[column.floor_mod(7)] } else { " " }, leaves.on(sky))
-      }
-
+      (glyph, style) = @cell(dune, up, @sky(x - frame.columns * 5 / 6, up), scheme.leaves)
       frame.put(x, @top + @rows - 1 - up, glyph, style)
     }
   }
 }
 
+// A lower sky has no room for a dune or a bush at its full height.
+fn Horizon.is_tall(self) -> Bool { @rows >= 3 }
+
+fn Horizon.dune_at(self, course: Course, column: Int, markers: [Marker], scheme: Scheme) -> Dune {
+  ground = course.ground(column)
+  has_bush = ground.surface is :shade
+  topping: Topping = match markers.last_where(marker => marker.column == column) {
+    some(marker) => :marker(marker.glyph)
+    none if has_bush and @is_tall() => :bush(bush_outline[column.floor_mod(7)])
+    none => :nothing
+  }
+
+  // With no room for its bush, the dune itself is green.
+  color = if has_bush and not @is_tall() { scheme.leaves } else { scheme.dune(ground) }
+  Dune { level: @level(course.height(column) - course.height(@focus)), color, topping }
+}
+
+// Returns what's drawn this many rows up from the bottom of a dune's column.
+fn Horizon.cell(self, dune: Dune, up: Int, sky: Rgb, leaves: Rgb) -> (Text, Style) {
+  first_clear_row = dune.level.ceil_div(8)
+  block = rising_block(dune.level - up * 8)
+
+  // A marker stays in view even if its dune doesn't.
+  marker_row = first_clear_row.clamp(0, @rows - 1)
+  match dune.topping {
+    :marker(glyph) if up == marker_row => ("{glyph}", palette.panel.on(sky))
+    :bush(outline) if up == first_clear_row => ("{outline}", leaves.on(sky))
+    :nothing if up == first_clear_row => (" ", leaves.on(sky))
+
+    // A bush grows straight out of the dune, with no sky beneath it.
+    :bush(_) if up < first_clear_row => (block, dune.color.on(leaves))
+    else => (block, dune.color.on(sky))
+  }
+}
+
 // Returns how many eighths of a row are filled by ground that's this much higher than the focus.
 fn Horizon.level(self, rise: Int) -> Int {
-  if @rows >= tall_sky_rows {
+  if @is_tall() {
     return min(@rows * 3, 32) + rise.floor_div(height_per_eighth)
   }
 
