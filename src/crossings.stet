@@ -1,7 +1,7 @@
 // The courses that can be raced.
 import ./course { Course, Stretch, sand, scorching, shade }
 
-pub table Crossing | title: Str        | advice: Str {
+pub table Crossing | title: Str        | summary: Str {
   ripples          | "Morning Ripples" | "Easy sand. Find the beat."
   saddle           | "The Saddle"      | "Lengthen your contacts before each climb."
   pan              | "Ironstone Pan"   | "Rusty sand scorches. Barely touch it."

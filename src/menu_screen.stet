@@ -47,8 +47,8 @@ fn entry(game: App, crossing: Crossing) -> List<Run> {
   }
 
   if crossing == game.crossing {
-    [bold("> {title}", palette.good), plain(crossing.advice.pad_end(47)), bold(best, palette.sand)]
+    [bold("> {title}", palette.good), plain(crossing.summary.pad_end(47)), bold(best, palette.sand)]
   } else {
-    [plain("  {title}"), faint(crossing.advice.pad_end(47)), colored(best, palette.sand)]
+    [plain("  {title}"), faint(crossing.summary.pad_end(47)), colored(best, palette.sand)]
   }
 }

@@ -20,10 +20,11 @@ pub data Tally {
   steep_backslides: Size = 0,
 }
 
+pub fn Tally.taps(self) -> Int { @early + @on_beat + @late }
+
 // The share of taps that were on the beat, in percent. It's none before there's one to judge.
 pub fn Tally.rhythm(self) -> Int? {
-  taps = @early + @on_beat + @late
-  if taps == 0 { none } else { @on_beat * 100 / taps }
+  if @taps() == 0 { none } else { @on_beat * 100 / @taps() }
 }
 
 fn Tally.add(edit self, timing: Timing) {

@@ -1,10 +1,11 @@
 // The screen after a race, which lays out its trail beside the player's best and the rival's.
 import extra/tui { Frame, Run }
+import ./advice
 import ./app { App }
 import ./lettering { bold, colored, faint, plain, seconds }
 import ./pace { Pace }
 import ./palette { Colors }
-import ./race { Race, Tally }
+import ./race { Race }
 import ./skyline
 import ./strip
 
@@ -13,9 +14,6 @@ const max_overview_rows = 3
 
 // For the legend, the advice and the keys.
 const max_footer_rows = 3
-
-// This is counted in ticks, so that the advice is the same at any pace.
-const few_backslides = 21
 
 pub fn draw(edit frame: Frame, game: App) {
   var names: List<Str> = ["This run"], races: List<Race> = [game.race]
@@ -67,7 +65,7 @@ fn draw_footer(edit frame: Frame, rows: Size, game: App) {
   }
 
   if rows >= 2 {
-    lettering.put_line(edit frame, frame.rows - 2, [plain(advice(game.race))])
+    lettering.put_line(edit frame, frame.rows - 2, [plain(advice.after(game.race))])
   }
 
   if rows >= 1 {
@@ -120,36 +118,4 @@ fn legend() -> List<Run> {
     colored("⠱⡀ off the beat   ", palette.off_beat),
     colored("⣷⡄ skid", palette.bad),
   ]
-}
-
-fn advice(shown: Race) -> Str {
-  if mistake(shown.tally) is some(remedy) { return remedy }
-  if shown.outcome() == :arrived {
-    return "A clean rhythm. To go faster, follow the band's keys, and slide down on j."
-  }
-
-  if shown.course.has_bush() {
-    return "Contact soaks up heat. Use j wherever it holds, and rest under any bush."
-  }
-
-  "Contact soaks up heat. Use j wherever it holds."
-}
-
-// Missed beats and slides keep a snake in the sun, so they come before any advice on heat.
-fn mistake(tally: Tally) -> Str? {
-  misses = tally.early + tally.late
-  if misses * 4 > tally.on_beat {
-    if tally.early > tally.late {
-      return "You're rushing. Let the head swing until it turns green."
-    }
-
-    return "You're dragging. Tap as the head slows, before it stops."
-  }
-
-  if tally.backslides <= few_backslides { return none }
-  if tally.steep_backslides * 2 > tally.backslides {
-    return "On a white l! stretch, tap l early in the green."
-  }
-
-  "Grip takes two strides to build, so change to the band's key before a climb."
 }
