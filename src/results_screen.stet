@@ -15,28 +15,16 @@ const max_overview_rows = 3
 // For the legend, the advice and the keys.
 const max_footer_rows = 3
 
+// A race whose trail is shown, and the name in its caption.
+data Entry { name: Str, race: read Race }
+
+// How the rows are shared out. `pitch` is how many there are from one trail to the next.
+data Layout { overview_rows: Size, trail_rows: Size, pitch: Size, footer_rows: Size }
+
 pub fn draw(edit frame: Frame, game: App) {
-  var names: List<Str> = ["This run"], races: List<Race> = [game.race]
-  if game.best(game.crossing) is some(best) {
-    names.push(if game.is_new_best() { "Old best" } else { "Your best" })
-    races.push(best.value)
-  }
-
-  names.push("Rival")
-  races.push(game.rival.race)
-
-  // A row for each trail and one for its caption come first, then the footer, and then the dunes.
-  spare = frame.rows - overview_top - 2 * races.size
-  footer_rows = spare.clamp(0, max_footer_rows)
-  overview_rows = (spare - footer_rows).clamp(0, max_overview_rows)
-  strips_top = overview_top + overview_rows
-
-  // The trails grow into what's left, less a gap above the footer. One that was too tall for its
-  // width would lose its slant.
-  room = (frame.rows - strips_top - footer_rows - 1) / races.size
-  rows = min(room - 1, frame.columns / 20).clamp(1, 6)
-  pitch = rows + if room > rows + 1 { 2 } else { 1 }
-  span = strip.span_of(races)
+  entries = entries_of(game)
+  layout = Layout.new(frame.columns, frame.rows, entries.size)
+  span = strip.span_of(entries.map(entry => copy entry.race))
 
   lettering.clear(edit frame)
   lettering.put_line(edit frame, 0, [
@@ -44,14 +32,43 @@ pub fn draw(edit frame: Frame, game: App) {
     plain("{game.pace.title}   "),
     headline(game),
   ])
-  skyline.draw_overview(edit frame, overview_top, overview_rows, game.race.course, span)
-  for place, shown in races {
-    top = strips_top + (place + 1) * pitch - rows
-    lettering.put_line(edit frame, top - 1, caption(names[place], shown, game.pace))
-    strip.draw(edit frame, top, rows, shown, span)
+  skyline.draw_overview(edit frame, overview_top, layout.overview_rows, game.race.course, span)
+  for place, entry in entries {
+    top = layout.trail_top(place)
+    lettering.put_line(edit frame, top - 1, caption(entry.name, entry.race, game.pace))
+    strip.draw(edit frame, top, layout.trail_rows, entry.race, span)
   }
 
-  draw_footer(edit frame, footer_rows, game)
+  draw_footer(edit frame, layout.footer_rows, game)
+}
+
+fn entries_of(game: App) -> List<Entry> {
+  var entries: List<Entry> = [Entry { name: "This run", race: game.race }]
+  if game.best(game.crossing) is some(best) {
+    name = if game.is_new_best() { "Old best" } else { "Your best" }
+    entries.push(Entry { name, race: best.value })
+  }
+
+  entries.push(Entry { name: "Rival", race: game.rival.race })
+  entries
+}
+
+fn Layout.new(columns: Size, rows: Size, trails: Size) -> Layout {
+  // A row for each trail and one for its caption come first, then the footer, and then the dunes.
+  spare = rows - overview_top - 2 * trails
+  footer_rows = spare.clamp(0, max_footer_rows)
+  overview_rows = (spare - footer_rows).clamp(0, max_overview_rows)
+
+  // The trails grow into what's left, less a gap above the footer. One that was too tall for its
+  // width would lose its slant.
+  room = (rows - overview_top - overview_rows - footer_rows - 1) / trails
+  trail_rows = min(room - 1, columns / 20).clamp(1, 6)
+  pitch = trail_rows + if room > trail_rows + 1 { 2 } else { 1 }
+  Layout { overview_rows, trail_rows, pitch, footer_rows }
+}
+
+fn Layout.trail_top(self, place: Int) -> Int {
+  overview_top + @overview_rows + (place + 1) * @pitch - @trail_rows
 }
 
 // Draws as many of its lines as there are rows for, from the bottom up.
