@@ -1,5 +1,6 @@
 // The ground that a race crosses. A course runs from left to right, and changes only in that
 // direction, so a column says all there is to know about a place.
+import ./head { Contact }
 
 // Positions are finer than the columns of a course, so that a slow slide still adds up.
 pub const steps_per_column = 10
@@ -8,6 +9,11 @@ pub fn column_at(position: Int) -> Int { position.floor_div(steps_per_column) }
 
 // How many planted segments it takes to hold on. It's positive uphill and negative downhill.
 pub type Slope = Int where -12 <= it <= 12
+
+// Returns the shortest contact that holds this slope, when it's tapped on the beat.
+pub fn contact_for(slope: Slope) -> Contact {
+  if slope.abs() <= 4 { :short } else if slope.abs() <= 8 { :medium } else { :long }
+}
 
 // Whether even a long contact holds this slope only if it's tapped early in the green.
 pub fn needs_early_tap(slope: Slope) -> Bool { slope.abs() > 10 }

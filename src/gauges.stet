@@ -1,6 +1,6 @@
 // What the player has to watch: the beat, the grip and the heat, and which contact a slope needs.
 import extra/tui { Frame, Run }
-import ./course { Course, needs_early_tap }
+import ./course { Course, contact_for, needs_early_tap }
 import ./head { Contact, Head, Timing, beat_end, beat_start, max_flow }
 import ./heat { Heat, max_heat }
 import ./keys
@@ -8,7 +8,6 @@ import ./lettering { bold, colored, faint, plain }
 import ./paint { Rgb }
 import ./palette
 import ./race { Race }
-import ./rival { contact_for }
 import ./snake { Footing }
 
 pub const rows = 2
@@ -115,7 +114,7 @@ pub fn hints_early_tap(ground: Course, left: Int, width: Size) -> Bool {
 pub fn draw_hints(edit frame: Frame, row: Int, ground: Course, left: Int) {
   for x in 0..frame.columns {
     slope = ground.ground(left + x).slope
-    contact = contact_for(slope.abs())
+    contact = contact_for(slope)
     glyph = match (left + x).floor_mod(6) {
       0 => keys.letter(contact)
       1 if needs_early_tap(slope) => '!'

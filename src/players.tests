@@ -1,7 +1,7 @@
 // Simulated players, for tests. `Player.tap` says when each taps, and the other methods play those
 // taps on a snake, in a race or in a game.
 import ./app { App }
-import ./course { Course, shade }
+import ./course { Course, contact_for, shade }
 import ./crossings { Crossing }
 import ./head { Contact }
 import ./race { Race }
@@ -37,7 +37,7 @@ pub fn Player.tap(self, current: Race) -> Contact? {
   match self {
     :one_key(contact, swing) => if is_due(current, swing) { contact } else { none }
     :band_keys(swing) => if is_due(current, swing) {
-      rival.contact_for(rival.coming_demand(current))
+      contact_for(rival.coming_slope(current))
     } else {
       none
     }

@@ -1,6 +1,6 @@
 // The snake to beat. It plays by the same rules as the player, with a perfect but cautious rhythm:
 // it taps at the end of the beat, grips downhill as well as up, and rests in the shade when hot.
-import ./course { Course }
+import ./course { Course, Slope, contact_for, needs_early_tap }
 import ./head { Contact, beat_end }
 import ./race { Race }
 
@@ -11,37 +11,33 @@ const look_ahead = 18
 const hot_enough_to_rest = 400
 const cool_enough_to_go = 100
 
-// Returns the shortest contact that holds a slope with this demand, when it's tapped on the beat.
-pub fn contact_for(demand: Size) -> Contact {
-  if demand <= 4 { :short } else if demand <= 8 { :medium } else { :long }
-}
-
-// Returns the most that any slope near the head demands.
-pub fn coming_demand(race: Race) -> Size {
+// Returns the steepest slope near the head.
+pub fn coming_slope(race: Race) -> Slope {
   column = race.head_column()
-  var demand = 0
+  var steepest: Slope = 0
   for near in column - look_behind..=column + look_ahead {
-    demand = max(demand, race.course.ground(near).slope.abs())
+    slope = race.course.ground(near).slope
+    if slope.abs() > steepest.abs() { steepest = slope }
   }
 
-  demand
+  steepest
 }
 
 // Returns what the rival would tap in this tick.
 pub fn tap(race: Race) -> Contact? {
-  demand = coming_demand(race)
+  slope = coming_slope(race)
   is_due = match race.snake.head {
     :planted(_) => false
     :resting => not race.is_head_in_shade() or race.snake.heat() <= cool_enough_to_go
 
     // The steepest slopes need a quicker rhythm, as well as long contacts.
     :swinging(ticks) => {
-      ticks >= (if demand > 10 { beat_end - 1 } else { beat_end })
+      ticks >= (if needs_early_tap(slope) { beat_end - 1 } else { beat_end })
         and not (race.is_head_in_shade() and race.snake.heat() >= hot_enough_to_rest)
     }
   }
 
-  if is_due { contact_for(demand) } else { none }
+  if is_due { contact_for(slope) } else { none }
 }
 
 // A race that the rival has run, and the column that its middle had reached after each tick.

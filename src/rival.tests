@@ -16,7 +16,7 @@ fn play(crossing: Crossing, earliest: Int, latest: Int, seed: u64, only: Contact
     }
 
     if is_due { swing = earliest + rng.below(latest - earliest + 1) }
-    race.tick(if is_due { only else contact_for(coming_demand(race)) } else { none })
+    race.tick(if is_due { only else contact_for(coming_slope(race)) } else { none })
   }
 
   race

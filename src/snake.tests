@@ -1,6 +1,5 @@
-import ./course { sand }
+import ./course { contact_for, sand }
 import ./players { Player, l_on_6 }
-import ./rival
 
 const flat = Course.new([])
 const j_on_6 = Player.one_key(:short, 6)
@@ -85,8 +84,7 @@ test "long contacts hold a slope of 12 if they're tapped early in the beat" {
 
 test "the hinted contact is the shortest that holds a slope on the beat" {
   slope = each(0..=10)
-  expect Contact.all.first_where(contact => not slips(contact, 7, slope))
-    == rival.contact_for(slope)
+  expect Contact.all.first_where(contact => not slips(contact, 7, slope)) == contact_for(slope)
 }
 
 test "longer contacts are faster up a steep slope" {
