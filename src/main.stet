@@ -13,6 +13,7 @@ import ./app { App }
 import ./bests { Bests }
 import ./bests_file
 import ./palette { Colors, TerminalColors }
+import ./saving
 import ./view
 
 // Cross scorching dunes by timing which parts of a snake touch the sand.
@@ -46,7 +47,7 @@ fn run_on_screen(edit app: App, file: Path?) -> Exit {
 
     // This may wait for another game. Once the terminal is back, a second Ctrl-C could cut it
     // short.
-    if app.saving is not :saved { view.save(edit app, file) }
+    saving.save_if_unsaved(edit app, file)
     if ending is :quit { Exit.quit } else { Exit.ctrl_c }
   })
 

@@ -4,6 +4,7 @@ import extra/tui { Frame }
 import ./app { App }
 import ./keys
 import ./players { Player }
+import ./saving
 import ./view
 
 pub data Game { state: App, session: ui.Session }
@@ -49,7 +50,7 @@ pub fn Game.play_to(edit self, player: Player, ticks: Size) {
 // Plays on to the results. It leaves out the screen until then, for speed.
 pub fn Game.finish(edit self, player: Player) {
   player.finish(edit @state)
-  if @state.saving is :due { view.save(edit @state, file: none) }
+  saving.save_if_due(edit @state, file: none)
 }
 
 // Does the same, and returns the results.

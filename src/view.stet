@@ -2,16 +2,20 @@
 import extra/term_ui as ui
 import extra/tui { Key }
 import ./app { App }
-import ./bests_file
 import ./keys
 import ./menu_screen
 import ./race_screen
 import ./results_screen
+import ./saving
 
 // This runs again after every key or timer, so the state changes only inside a handler. New
 // bests are saved in `file`.
 pub fn show(edit game: App, file: Path?) {
-  if ui.every("tick", game.pace.tick_time) { tick(edit game, file) }
+  if ui.every("tick", game.pace.tick_time) {
+    game.tick()
+    saving.save_if_due(edit game, file)
+  }
+
   ui.intercept_keys(event => event is :key(key, :plain) and press(edit game, key))
   if ui.is_pressed(:char('q')) or ui.is_pressed(:char('Q')) { ui.quit() }
   ui.canvas((edit frame) => match game.stage {
@@ -19,23 +23,6 @@ pub fn show(edit game: App, file: Path?) {
     :racing | :paused | :ending(_) => race_screen.draw(edit frame, game)
     :results => results_screen.draw(edit frame, game)
   })
-}
-
-// A new best is saved in the tick that it arrives, and so before the player sees that it has.
-fn tick(edit game: App, file: Path?) {
-  game.tick()
-  if game.saving is :due { save(edit game, file) }
-}
-
-// Tries to save all of the game's bests. Play goes on, whatever goes wrong.
-pub fn save(edit game: App, file: Path?) {
-  // They count as saved only if they really were.
-  claim (game.saving is :saved) == (bests_file.save returned _)
-  claim before bests_file.save(_, ours) { identical(ours, (old game).bests_so_far()) }
-
-  path = file else return game.note_save(false)
-  bests_file.save(path, game.bests_so_far()) catch _ { return game.note_save(false) }
-  game.note_save(true)
 }
 
 // Returns false if the key does nothing here.
