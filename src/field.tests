@@ -139,8 +139,8 @@ test "on any terminal and any ground, a color means bare ground or one kind of t
   }
 
   expect Quality.all.all(quality => meanings.any(meaning => meaning.2 == quality))
-  for (place, color, quality) in meanings {
-    expect meanings.count(other => other.0 == place and other.1 == color) == 1
+  for (ground, color, quality) in meanings {
+    expect meanings.count(other => other.0 == ground and other.1 == color) == 1
     if support is :ansi16 and quality is some(track) { expect hue(color) == hue_in_16(track) }
   }
 }
@@ -152,9 +152,9 @@ test "on any terminal, shade, sand and rusty sand have no color in common on lev
   for shown in varied_moments(:pan, 8) {
     left = left_edge(shown.snake, 80)
     for x, cell in cells(frame_of(shown))[0][60..] {
-      place = shown.course.ground(left + 60 + x)
-      if place.slope == 0 {
-        meanings.push_unique((cell.rounded(support).background, place.surface))
+      ground = shown.course.ground(left + 60 + x)
+      if ground.slope == 0 {
+        meanings.push_unique((cell.rounded(support).background, ground.surface))
       }
     }
   }

@@ -102,18 +102,18 @@ fn warmth(level: Heat) -> List<Run> {
 pub const early_tap_key: (Str, Str) = ("l!", "tap l early in the green")
 
 // Whether the band has that mark, in this many columns from `left` on.
-pub fn hints_early_tap(ground: Course, left: Int, width: Size) -> Bool {
+pub fn hints_early_tap(course: Course, left: Int, width: Size) -> Bool {
   for column in left..left + width {
-    if needs_early_tap(ground.ground(column).slope) { return true }
+    if needs_early_tap(course.ground(column).slope) { return true }
   }
 
   false
 }
 
 // Writes the key that holds the ground, beneath each column of the course from `left` on.
-pub fn draw_hints(edit frame: Frame, row: Int, ground: Course, left: Int) {
+pub fn draw_hints(edit frame: Frame, row: Int, course: Course, left: Int) {
   for x in 0..frame.columns {
-    slope = ground.ground(left + x).slope
+    slope = course.ground(left + x).slope
     contact = contact_for(slope)
     glyph = match (left + x).floor_mod(6) {
       0 => keys.letter(contact)

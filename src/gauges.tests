@@ -38,8 +38,8 @@ test "the longest words about grip stand clear of the heat gauge, which fits in 
 
 test "slopes of 11 and 12 are marked apart from those that any l on the beat holds" {
   var frame = Frame.new((30, 1))
-  ground = Course.new([sand(6, 10), sand(6, 11), sand(6, 12), sand(6, -11), sand(6, -10)])
-  draw_hints(edit frame, 0, ground, 0)
+  course = Course.new([sand(6, 10), sand(6, 11), sand(6, 12), sand(6, -11), sand(6, -10)])
+  draw_hints(edit frame, 0, course, 0)
   expect frame.text().trim_end() == `l  /  l! /  l! /  l! \  l  \`
 
   support = each(colors.ColorSupport.ansi16, colors.ColorSupport.true_color)

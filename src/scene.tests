@@ -9,9 +9,9 @@ fn surface_of(color: Color) -> Surface? {
 }
 
 // Returns the first frame of a race, and where the head is in it. The head is on column -26.
-fn first_frame(take ground: Course) -> (Frame, Int) {
+fn first_frame(take course: Course) -> (Frame, Int) {
   var frame = Frame.new((120, field.rows + 1))
-  draw(edit frame, 0, frame.rows, Race.new(ground), [])
+  draw(edit frame, 0, frame.rows, Race.new(course), [])
   left_horn = cells(frame)[0].find_where(cell => cell.glyph != ' ') else panic("there's no head")
   (frame, left_horn + 2)
 }

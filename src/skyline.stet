@@ -99,15 +99,15 @@ fn Horizon.sky(self, columns_from_sun: Int, up: Int) -> Rgb {
 }
 
 // Draws the span across the whole width, with its highest crest at the top of the rows.
-pub fn draw_overview(edit frame: Frame, top: Int, rows: Size, ground: Course, span: Span) {
+pub fn draw_overview(edit frame: Frame, top: Int, rows: Size, course: Course, span: Span) {
   scheme = Colors.scheme()
   columns = List.filled_by(frame.columns, x => span.column(x, frame.columns))
-  heights = columns.map(column => ground.height(column))
+  heights = columns.map(column => course.height(column))
   lowest = heights.min() else return
   highest = heights.max() else return
   for x, column in columns {
     level = 1 + (heights[x] - lowest) * (rows * 8 - 1) / max(highest - lowest, 1)
-    style = scheme.bare(ground.ground(column)).on(palette.panel)
+    style = scheme.bare(course.ground(column)).on(palette.panel)
     for up in 0..rows {
       frame.put(x, top + rows - 1 - up, rising_block(level - up * 8), style)
     }
@@ -115,9 +115,9 @@ pub fn draw_overview(edit frame: Frame, top: Int, rows: Size, ground: Course, sp
 }
 
 // Draws the course on one row, with the snakes where they've got to.
-pub fn draw_progress(edit frame: Frame, row: Int, ground: Course, markers: [Marker]) {
-  span = Span { first: -24, end: ground.length() + 36 }
-  draw_overview(edit frame, row, 1, ground, span)
+pub fn draw_progress(edit frame: Frame, row: Int, course: Course, markers: [Marker]) {
+  span = Span { first: -24, end: course.length() + 36 }
+  draw_overview(edit frame, row, 1, course, span)
   for marker in markers {
     style = palette.white.on(palette.panel)
     frame.put(span.x(marker.column, frame.columns), row, "{marker.glyph}", style)
