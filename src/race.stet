@@ -124,20 +124,13 @@ pub fn Race.tick(edit self, tap: Contact?) {
   claim if is_on { @snake == (old @snake).stepped(@course, tap) }
   claim identical(@course, old @course)
 
-  // Only segments that touch the ground gain heat or leave tracks, and all of those leave one.
+  // Only segments that touch the ground gain heat.
   claim every i in 0..segment_count {
     @snake.segments[i].is_planted or @snake.segments[i].heat <= (old @snake).segments[i].heat
   }
 
-  claim every spot: Spot {
-    if is_on and touches(@snake.segments, spot) {
-      @trail.marks.has(spot)
-    } else {
-      @trail.marks.get(spot) == (old @trail).marks.get(spot)
-    }
-  }
-
-  // A slide in either direction leaves a skid, and a patch that missed the beat shows that.
+  // Only those leave tracks, and all of them do. A slide in either direction leaves a skid, and a
+  // patch that missed the beat shows that.
   claim every spot: Spot {
     if is_on and touches(@snake.segments, spot) {
       shows_touch(
@@ -146,6 +139,8 @@ pub fn Race.tick(edit self, tap: Contact?) {
         is_off_beat: @snake.segments[spot.lane].is_off_beat,
         is_sliding: @snake.footing.slide() != 0,
       )
+    } else {
+      @trail.marks.get(spot) == (old @trail).marks.get(spot)
     }
   }
 

@@ -41,7 +41,7 @@ fn widened(span: Span, shown: Race) -> Span {
 }
 
 pub fn draw(edit frame: Frame, top: Int, rows: Size, shown: Race, span: Span) {
-  require every spot, _ in shown.trail.marks { span.first <= spot.column < span.end }
+  // A mark outside the span would have no cell of its own.
   proved require every spot, _ in shown.trail.marks { span.first <= spot.column < span.end }
 
   width = frame.columns

@@ -44,16 +44,10 @@ pub fn Trail.press(edit self, segments: [Segment], is_sliding: Bool) {
   // There's a mark wherever a segment touches the ground, and nothing changes anywhere else.
   claim every spot: Spot {
     if touches(segments, spot) {
-      @marks.has(spot)
-    } else {
-      @marks.get(spot) == (old @marks).get(spot)
-    }
-  }
-
-  claim every spot: Spot {
-    if touches(segments, spot) {
       is_off_beat = segments[spot.lane].is_off_beat
       shows_touch(@marks.get(spot), (old @marks).get(spot), is_off_beat, is_sliding)
+    } else {
+      @marks.get(spot) == (old @marks).get(spot)
     }
   }
 
